@@ -1,0 +1,15 @@
+# Notes
+
+## Open questions
+- **What does the console look like?** SPEC.md doesn't say. Here it has a map of 32 by 30 tiles and then 32 palette colors, at a byte each. The pictures of the tiles are in ROM. The default budget and cycle costs are invented too, and a game can give its own.
+- **May a small group jump ahead of a large one that doesn't fit?** Here it may not. A frame takes groups from the front of the queue, so small writes can't starve a large group, at the price of some idle cycles.
+- **What if a write supersedes only part of a group?** Dropping that part would show the rest of the group without it. So the two become one group if that fits in a pause, and otherwise both are kept whole.
+
+## Rules that must always hold
+1. A frame's commands never take more cycles than the budget.
+2. Writes that I group together appear in the same frame. The player never sees half of a group.
+3. A group that could never fit is refused, and a refusal changes nothing that was waiting.
+4. Once the queue is drained, video memory is what it would be if I had made every accepted write in order.
+5. The queue never gets stuck. Every frame sends at least the group at the front.
+6. I'm warned when the backlog keeps growing, and not for one burst that's draining.
+7. The queue takes a few hundred bytes, and never uses the heap.
