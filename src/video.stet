@@ -1,0 +1,26 @@
+// The layout of the console's video memory. It's a grid of one-byte cells, stored row by row. The
+// tile map comes first, and the palette is one more row below it.
+
+pub const columns = 32
+pub const tile_rows = 30
+pub const palette_size = 32
+pub const palette_start = columns * tile_rows
+pub const memory_size = palette_start + palette_size
+
+pub type Column = Int where 0 <= it < columns
+pub type Row = Int where 0 <= it < tile_rows
+pub type PaletteSlot = Int where 0 <= it < palette_size
+pub type Address = u16 where it < memory_size
+pub type Memory = [u8; memory_size]
+
+pub data Write { address: Address, value: u8 }
+
+// A write that puts a tile on the map.
+pub fn Write.tile(column: Column, row: Row, tile: u8) -> Write {
+  Write { address: u16(row * columns + column), value: tile }
+}
+
+// A write that puts a color in the palette.
+pub fn Write.color(slot: PaletteSlot, color: u8) -> Write {
+  Write { address: u16(palette_start + slot), value: color }
+}
