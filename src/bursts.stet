@@ -7,18 +7,58 @@ import ./video { Address, Memory, columns }
 // A line is a row or a column. The steps are the distances between lines, and between their cells.
 table Axis   | line_step: Int | cell_step: Int | run: Kind       | fill: Kind {
   horizontal | columns        | 1              | :horizontal_run | :horizontal_fill
+  vertical   | 1              | columns        | :vertical_run   | :vertical_fill
 }
+
+// A choice of axis for each cell. The horizontal ones are by row, and the vertical ones by column.
+data Layout { horizontal: Bitmap = [0; 32], vertical: Bitmap = [0; 32] }
 
 // A command without its values.
 data Burst { kind: Kind = :horizontal_run, address: Address = 0, count: u8 = 0 }
 
-// Returns commands that write each cell of the patch once, and no other cell.
+// Returns commands that write each cell of the patch once, and no other cell. They're the cheapest
+// of three layouts, so some other choice of axes may be cheaper still.
 pub fn encode(patch: Patch, costs: Costs) -> CommandList {
   require patch.size <= capacity
 
+  layouts = [
+    Layout { horizontal: patch.by_row },
+    Layout { vertical: patch.by_column },
+    along_longer_lines(patch),
+  ]
+  var cheapest = 0, least = Int.max_value()
+  for index, layout in layouts {
+    cycles = layout.cycles(patch.values, costs)
+    if cycles < least { (cheapest, least) = (index, cycles) }
+  }
+
   var list = CommandList.new()
-  add_bursts(edit list, :horizontal, patch.by_row, patch.values, costs)
+  add_bursts(edit list, :horizontal, layouts[cheapest].horizontal, patch.values, costs)
+  add_bursts(edit list, :vertical, layouts[cheapest].vertical, patch.values, costs)
   list
+}
+
+// Gives each cell to the axis on which its unbroken line of cells is longer.
+fn along_longer_lines(patch: Patch) -> Layout {
+  var layout = Layout { horizontal: patch.by_row }
+  each_bit_backward(patch.by_row, (row, column) => {
+    if ones_around(patch.by_column[column], row) > ones_around(patch.by_row[row], column) {
+      layout.horizontal[row] ^= u32(1) << column
+      layout.vertical[column] |= u32(1) << row
+    }
+  })
+
+  layout
+}
+
+// The length of the unbroken line of ones that a set bit is in.
+fn ones_around(word: u32, bit: Int) -> Int {
+  (~(word >> bit)).trailing_zeros() + (~(word <<% (31 - bit))).leading_zeros() - 1
+}
+
+fn Layout.cycles(self, values: Memory, costs: Costs) -> Int {
+  split(:horizontal, @horizontal, values, costs, _ => {})
+    + split(:vertical, @vertical, values, costs, _ => {})
 }
 
 fn add_bursts(edit list: CommandList, axis: Axis, cells: Bitmap, values: Memory, costs: Costs) {

@@ -1,4 +1,4 @@
-import ./drawing { across, describe, play }
+import ./drawing { Block, across, describe, down, play }
 import ./video { Write }
 
 fn encoded(writes: [Write], costs: Costs = Costs {}) -> Text {
@@ -34,4 +34,70 @@ test "the list has room for a queueful of cells that don't touch" {
   writes = List.filled_by(capacity, i => Write { address: u16(i * 7), value: 1 })
   list = encode(Patch.of(writes), Costs {})
   expect list.bytes().size == 480 and play(list.bytes(), Costs {}).writes == writes
+}
+
+test "a column becomes a vertical run or fill" {
+  expect encoded(down(5, 2, "tree")) == "vertical_run 5,2 tree"
+  expect encoded(down(31, 0, "#".repeat(30))) == "vertical_fill 31,0 30*#"
+}
+
+test "two columns that were written row by row still go down" {
+  writes = across(8, 0, "ab") + across(8, 1, "cd") + across(8, 2, "ef")
+  expect encoded(writes) == "vertical_run 8,0 ace; vertical_run 9,0 bdf"
+}
+
+test "a box's border uses both axes" {
+  writes = across(0, 0, "=====") + down(0, 1, "||") + down(4, 1, "||") + across(0, 3, "=====")
+  expect encoded(writes)
+    == "horizontal_fill 0,0 5*=; horizontal_fill 0,3 5*=; "
+      + "vertical_fill 0,1 2*|; vertical_fill 4,1 2*|"
+}
+
+test "the table of costs decides the axis" {
+  square = across(0, 0, "ab") + across(0, 1, "cd")
+  expect encoded(square) == "horizontal_run 0,0 ab; horizontal_run 0,1 cd"
+  expect encoded(square, Costs { vertical_run: Cost { setup: 10, per_cell: 8 } })
+    == "vertical_run 0,0 ac; vertical_run 1,0 bd"
+}
+
+// The plain version tries each length of run and fill from each address.
+fn plain_least_cycles(cells: Map<Int, u8>, stride: Int, run: Cost, fill: Cost) -> Int {
+  var least_from = Map<Int, Int>(), total = 0
+  for start in reverse cells.keys().sorted() {
+    var options = List<Int>(), count = 0, is_solid = true
+    while cells.get(start + count * stride) is some(value) {
+      count += 1
+      is_solid = is_solid and cells.get(start) == value
+      rest = least_from.get(start + count * stride) else 0
+      options.push(rest + run.setup + count * run.per_cell)
+      if is_solid { options.push(rest + fill.setup + count * fill.per_cell) }
+    }
+
+    least = options.min() else panic("a run of one cell is always an option")
+    least_from[start] = least
+    if not cells.has(start - stride) { total += least }
+  }
+
+  total
+}
+
+test "commands are exact, and cost no more than the best on either axis" (
+  blocks: List<Block>,
+  custom: Costs?,
+) {
+  costs = custom else Costs {}
+  var patch = Patch.of([]), cells = Map<Int, u8>()
+  for write in blocks.flat_map(block => block.writes()) {
+    if cells.size == capacity and not cells.has(write.address) { continue }
+    patch.put(write)
+    cells[write.address] = write.value
+  }
+
+  list = encode(patch, costs)
+  played = play(list.bytes(), costs)
+  expect played.writes.size == cells.size and patch.size == cells.size
+  expect Map.of(played.writes, write => (Int(write.address), write.value)) == cells
+  expect list.cycles(costs) == played.cycles
+  expect played.cycles <= plain_least_cycles(cells, 1, costs.horizontal_run, costs.horizontal_fill)
+  expect played.cycles <= plain_least_cycles(cells, 32, costs.vertical_run, costs.vertical_fill)
 }

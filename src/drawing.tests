@@ -7,6 +7,41 @@ pub fn across(column: Int, row: Int, tiles: Str) -> List<Write> {
   List.filled_by(tiles.size, i => Write { address: u16(row * 32 + column + i), value: tiles[i] })
 }
 
+pub fn down(column: Int, row: Int, tiles: Str) -> List<Write> {
+  List.filled_by(tiles.size, i => Write.tile(column, row + i, tiles[i]))
+}
+
+pub type Pattern = solid | row_stripes | column_stripes | varied
+pub type Offset = Int where 0 <= it <= 7
+pub type Side = Int where 1 <= it <= 12
+pub type Shade = Int where 0 <= it <= 3
+
+// A rectangle for generated tests. They all lie near one spot, so that they often touch and
+// overlap, and wrap around the grid, so that they reach its edges and the palette.
+pub data Block {
+  left: Offset,
+  top: Offset,
+  width: Side,
+  height: Side,
+  pattern: Pattern,
+  shade: Shade,
+}
+
+pub fn Block.writes(self) -> List<Write> {
+  List.filled_by(@width * @height, i => {
+    (x, y) = (i % @width, i / @width)
+    change = match @pattern {
+      :solid => 0
+      :row_stripes => y
+      :column_stripes => x
+      :varied => i
+    }
+
+    address = (26 + @top + y) % 31 * 32 + (27 + @left + x) % 32
+    Write { address: u16(address), value: u8(@shade + change) }
+  })
+}
+
 // Lists the commands, as in "horizontal_run 3,1 abc; vertical_fill 0,2 9*x".
 pub fn describe(list: CommandList) -> Text {
   list.iter()
