@@ -3,7 +3,10 @@
 
 pub module
 
+import ./src/backlog { Backlog }
+import ./src/bursts
 import ./src/commands
+import ./src/patch { Patch }
 import ./src/video
 
 pub const columns = video.columns
@@ -25,3 +28,78 @@ pub type Costs = commands.Costs
 pub type Command = commands.Command
 pub type CommandList = commands.CommandList
 pub type CommandReader = commands.CommandReader
+
+pub data Options {
+  budget: u32 = 600,  // The cycles in one pause.
+  costs: Costs = Costs {},
+}
+
+pub type Refusal =
+  | over_capacity(Int)  // The group has this many cells, which is more than a queue holds.
+  | over_budget(Int)    // The group needs this many cycles, which is more than a pause has.
+  | full                // The group will be accepted once enough frames have made room.
+
+Refusal is Shown {
+  fn text(self) -> Text {
+    match self {
+      :over_capacity(cells) => "the group has {cells} cells, and a queue holds only {capacity}"
+      :over_budget(cycles) => "the group needs {cycles} cycles, which is more than the budget"
+      :full => "the queue is full until a frame makes room"
+    }
+  }
+}
+
+pub data Frame {
+  commands: CommandList,
+  cycles: Int,
+  backlog: Size,  // The number of writes that were carried over.
+}
+
+pub type Queue { pub readonly options: Options, waiting: Backlog }
+
+pub fn Queue.new(options: Options = Options {}) -> Queue {
+  Queue { options, waiting: Backlog.new() }
+}
+
+// The number of writes that are waiting.
+pub fn Queue.backlog(self) -> Size { @waiting.size }
+
+// Queues one write, as a group of its own.
+pub fn Queue.write(edit self, write: Write) fails Refusal { @write_group([write]) }
+
+// Queues writes that have to appear in the same frame.
+pub fn Queue.write_group(edit self, writes: [Write]) fails Refusal {
+  group = Patch.of(writes)
+  if @options.why_too_large(group) is some(refusal) { fail refusal }
+  if not @waiting.push(group) { fail :full }
+}
+
+fn Options.why_too_large(self, group: Patch) -> Refusal? {
+  if group.size > capacity { return :over_capacity(group.size) }
+  cycles = bursts.encode(group, @costs).cycles(@costs)
+  if cycles > @budget { :over_budget(cycles) } else { none }
+}
+
+// Removes and returns what to send in the next pause. That's everything if it fits, and otherwise
+// groups from the front, up to a point where one more wouldn't fit.
+pub fn Queue.next_frame(edit self) -> Frame {
+  var list = CommandList.new(), cycles = 0
+  var fitting: Size = 0, too_many = @waiting.size, next: Size? = @waiting.size
+
+  // Groups are priced together, since they may join or supersede each other. The first always fits,
+  // or it would have been refused.
+  while next is some(count) {
+    trial = bursts.encode(@waiting.patch(0, count), @options.costs)
+    trial_cycles = trial.cycles(@options.costs)
+    if trial_cycles <= @options.budget {
+      (fitting, list, cycles) = (count, trial, trial_cycles)
+    } else {
+      too_many = count
+    }
+
+    next = @waiting.boundary_between(fitting, too_many)
+  }
+
+  @waiting.remove_first(fitting)
+  Frame { commands: list, cycles, backlog: @waiting.size }
+}

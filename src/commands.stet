@@ -46,7 +46,7 @@ pub data Command { kind: Kind, address: Address, count: u8, values: [u8] }
 
 pub type CommandList { buffer: [u8; max_list_size], size: Size } where size <= max_list_size
 
-internal fn CommandList.new() -> CommandList { CommandList { buffer: [0; max_list_size], size: 0 } }
+pub fn CommandList.new() -> CommandList { CommandList { buffer: [0; max_list_size], size: 0 } }
 
 // Adds a command, whose values are those that `source` has in the cells that it writes.
 internal fn CommandList.add(edit self, kind: Kind, address: Address, count: u8, source: Memory) {

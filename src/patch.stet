@@ -33,6 +33,14 @@ pub fn Patch.put(edit self, write: Write) {
   @by_column[column] |= u32(1) << row
 }
 
+// Visits each cell once, with its last value.
+pub fn Patch.each(self, visit: fn(Write)) {
+  each_bit_backward(@by_row, (row, column) => {
+    address = u16(row * columns + column)
+    visit(Write { address, value: @values[address] })
+  })
+}
+
 // Visits each bit that's set, from the last word's highest to the first word's lowest.
 pub fn each_bit_backward(bitmap: Bitmap, visit: fn(Int, Int)) {
   for line, word in reverse bitmap {

@@ -1,0 +1,79 @@
+import ./src/drawing { across, describe, down }
+
+fn Queue.write_each(edit self, writes: [Write]) {
+  for write in writes { @write(write) }
+}
+
+fn Queue.sent(edit self) -> Text { describe(@next_frame().commands) }
+
+// Cells that don't touch, so that each takes a command of 32 cycles.
+fn scattered(count: Size) -> List<Write> {
+  List.filled_by(count, i => Write { address: u16(i * 7), value: '*' })
+}
+
+test "an idle queue sends nothing, even after an empty group" {
+  var queue = Queue.new()
+  queue.write_group([])
+  frame = queue.next_frame()
+  expect frame.commands.bytes().is_empty() and frame.cycles == 0 and frame.backlog == 0
+}
+
+test "separate writes and groups are joined" {
+  var queue = Queue.new()
+  queue.write_group(across(2, 1, "SCORE"))
+  queue.write_each(across(7, 1, "42") + down(0, 5, "###") + [Write.color(3, 'c')])
+  expect queue.sent() == "horizontal_run 2,1 SCORE42; horizontal_run 3,30 c; vertical_fill 0,5 3*#"
+}
+
+test "a frame may use the whole budget, and not a cycle more" {
+  (budget, cycles, left) = each((96, 96, 2), (95, 64, 3))
+  var queue = Queue.new(Options { budget: u32(budget) })
+  queue.write_each(scattered(5))
+  frame = queue.next_frame()
+  expect frame.cycles == cycles and frame.backlog == left
+}
+
+test "a group that doesn't fit waits whole, and keeps its turn" {
+  var queue = Queue.new(Options { budget: 80 })
+  queue.write(Write.tile(0, 0, 'a'))
+  queue.write_group(across(0, 2, "group"))
+  queue.write(Write.tile(0, 4, 'z'))
+  expect queue.sent() == "horizontal_run 0,0 a"
+  expect queue.sent() == "horizontal_run 0,2 group"
+  expect queue.sent() == "horizontal_run 0,4 z"
+}
+
+test "a group is too large by what it costs, and not by its length" {
+  var queue = Queue.new(Options { budget: 64 })
+  expect queue.write_group(across(0, 0, "abcdef")) fails :over_budget(72)
+  expect queue.backlog() == 0
+  expect queue.write_group(across(0, 0, "abcde")) succeeds
+  expect queue.write_group(across(0, 1, "--------")) succeeds
+  expect queue.write_group(List.filled(1000, Write.color(0, 1))) succeeds
+}
+
+test "a budget of nothing refuses every write" {
+  var queue = Queue.new(Options { budget: 0 })
+  expect queue.write(Write.color(0, 1)) fails :over_budget(32)
+}
+
+test "a group with more cells than a queue holds is refused, however cheap" {
+  var queue = Queue.new()
+  expect queue.write_group(across(0, 0, ".".repeat(121))) fails :over_capacity(121)
+  queue.write_group(across(0, 0, ".".repeat(120)))
+  expect queue.sent() == "horizontal_fill 0,0 120*."
+}
+
+test "a full queue refuses a write until a frame makes room" {
+  var queue = Queue.new()
+  queue.write_each(scattered(capacity))
+  expect queue.write(Write.color(0, 1)) fails :full
+  _ = queue.next_frame()
+  expect queue.write(Write.color(0, 1)) succeeds
+}
+
+test "a refusal says why" {
+  expect "{Refusal.over_capacity(121)}" == "the group has 121 cells, and a queue holds only 120"
+  expect "{Refusal.over_budget(72)}" == "the group needs 72 cycles, which is more than the budget"
+  expect "{Refusal.full}" == "the queue is full until a frame makes room"
+}
