@@ -71,7 +71,7 @@ pub fn Queue.write(edit self, write: Write) fails Refusal { @write_group([write]
 pub fn Queue.write_group(edit self, writes: [Write]) fails Refusal {
   group = Patch.of(writes)
   if @options.why_too_large(group) is some(refusal) { fail refusal }
-  if not @waiting.push(group) { fail :full }
+  if not @waiting.add(group, merged => @options.why_too_large(merged) is none) { fail :full }
 }
 
 fn Options.why_too_large(self, group: Patch) -> Refusal? {
@@ -89,7 +89,7 @@ pub fn Queue.next_frame(edit self) -> Frame {
   // Groups are priced together, since they may join or supersede each other. The first always fits,
   // or it would have been refused.
   while next is some(count) {
-    trial = bursts.encode(@waiting.patch(0, count), @options.costs)
+    trial = bursts.encode(@waiting.first_changes(count), @options.costs)
     trial_cycles = trial.cycles(@options.costs)
     if trial_cycles <= @options.budget {
       (fitting, list, cycles) = (count, trial, trial_cycles)
@@ -100,6 +100,6 @@ pub fn Queue.next_frame(edit self) -> Frame {
     next = @waiting.boundary_between(fitting, too_many)
   }
 
-  @waiting.remove_first(fitting)
+  @waiting.remove(0, fitting)
   Frame { commands: list, cycles, backlog: @waiting.size }
 }

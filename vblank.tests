@@ -77,3 +77,62 @@ test "a refusal says why" {
   expect "{Refusal.over_budget(72)}" == "the group needs 72 cycles, which is more than the budget"
   expect "{Refusal.full}" == "the queue is full until a frame makes room"
 }
+
+test "a superseded write takes no room, even in a full queue" {
+  var queue = Queue.new()
+  queue.write_each(scattered(capacity))
+  for n in 0..1000 { queue.write(Write.tile(0, 0, u8('0' + n % 10))) }
+  expect queue.backlog() == capacity
+  expect queue.sent().starts_with("horizontal_run 0,0 9;")
+}
+
+test "a group replaces all the writes that it covers" {
+  var queue = Queue.new()
+  queue.write_each(across(0, 0, "loading"))
+  queue.write_group(across(0, 0, "ready!!"))
+  expect queue.backlog() == 7
+  expect queue.sent() == "horizontal_run 0,0 ready!!"
+}
+
+test "groups that overlap are sent as one if they fit" {
+  var queue = Queue.new(Options { budget: 72 })
+  queue.write(Write.tile(0, 9, 'z'))
+  queue.write_group(across(0, 0, "ab"))
+  queue.write_group(across(1, 0, "VWXYZ"))
+  expect queue.backlog() == 7
+  expect queue.sent() == "horizontal_run 0,9 z"
+  expect queue.sent() == "horizontal_run 0,0 aVWXYZ"
+}
+
+test "groups that overlap are each sent whole if they don't fit together" {
+  var queue = Queue.new(Options { budget: 64 })
+  queue.write_group(across(0, 0, "abcde"))
+  queue.write_group(across(3, 0, "VWXYZ"))
+  expect queue.sent() == "horizontal_run 0,0 abcde"
+  expect queue.sent() == "horizontal_run 3,0 VWXYZ"
+}
+
+test "a write that would break a fill can't make its group too large to send" {
+  var queue = Queue.new(Options { budget: 64 })
+  queue.write_group(across(0, 0, "--------"))
+  queue.write(Write.tile(4, 0, 'x'))
+  queue.write(Write.tile(4, 0, 'y'))
+  expect queue.sent() == "horizontal_fill 0,0 8*-"
+  expect queue.sent() == "horizontal_run 4,0 y"
+}
+
+test "two overlapping groups that are redrawn in every frame don't starve each other" {
+  var queue = Queue.new(Options { budget: 64 })
+  for expected in ["0,0 abcde", "3,0 VWXYZ", "0,0 abcde", "3,0 VWXYZ"] {
+    queue.write_group(across(0, 0, "abcde"))
+    queue.write_group(across(3, 0, "VWXYZ"))
+    expect queue.sent() == "horizontal_run {expected}"
+  }
+}
+
+test "a group that finds no room supersedes nothing" {
+  var queue = Queue.new()
+  queue.write_each(scattered(capacity))
+  expect queue.write_group(across(0, 0, "ab")) fails :full
+  expect queue.sent().starts_with("horizontal_run 0,0 *;")
+}

@@ -8,6 +8,8 @@ import ./video { Address, Write }
 // take six if it held a Write.
 data Entry { address: Address = 0, value: u8 = 0, starts_group: Bool = false }
 
+fn Entry.write(self) -> Write { Write { address: @address, value: @value } }
+
 pub type Backlog { entries: [Entry; capacity], pub readonly size: Size } where size <= capacity
 
 pub fn Backlog.new() -> Backlog { Backlog { entries: [Entry {}; capacity], size: 0 } }
@@ -31,35 +33,64 @@ pub fn Backlog.boundary_between(self, low: Size, high: Size) -> Size? {
   none
 }
 
-// What the entries in start..end would change.
-pub fn Backlog.patch(self, start: Size, end: Size) -> Patch {
+// What the first `count` entries would change.
+pub fn Backlog.first_changes(self, count: Size) -> Patch {
   var changes = Patch.of([])
-  for entry in @entries[start..end] {
-    changes.put(Write { address: entry.address, value: entry.value })
-  }
-
+  for entry in @entries[..count] { changes.put(entry.write()) }
   changes
 }
 
-pub fn Backlog.remove_first(edit self, count: Size) {
-  @entries.copy_items(count, 0, @size - count)
-  @size -= count
-}
+// Adds a group that fits in a pause. Returns false, and changes nothing, if there's no room.
+//
+// A superseded write can't simply be dropped, since the rest of its group would be shown without
+// it. So the new group moves toward the front, and absorbs each group that it shares a cell with,
+// until one would make it too large. It takes the place of the last that it absorbed. If it stayed
+// at the back, a cell that's rewritten in every frame might never be sent.
+pub fn Backlog.add(edit self, take group: Patch, fits: fn(Patch) -> Bool) -> Bool {
+  var others = self, place = @size
+  while others.entries[..place].find_last_where(entry => group.has(entry.address)) is some(shared) {
+    (start, end) = others.group_around(shared)
+    older = others.entries[start..end]
+    if not older.all(entry => group.has(entry.address)) {
+      var merged = group
+      for entry in older {
+        if not group.has(entry.address) { merged.put(entry.write()) }
+      }
 
-// Adds a group at the back. Returns false, and changes nothing, if there's no room.
-pub fn Backlog.push(edit self, group: Patch) -> Bool {
-  if @size + group.size > capacity { return false }
-
-  start = @size
-  group.each(write => {
-    @entries[@size] = Entry {
-      address: write.address,
-      value: write.value,
-      starts_group: @size == start,
+      if not fits(merged) { break }
+      group = merged
     }
 
-    @size += 1
-  })
+    others.remove(start, end)
+    place = start
+  }
 
+  if others.size + group.size > capacity { return false }
+  others.insert(place, group)
+  self = others
   true
+}
+
+// Where the group that an entry is in starts and ends.
+fn Backlog.group_around(self, at: Size) -> (Size, Size) {
+  var start = at, end = at + 1
+  while not @is_boundary(start) { start -= 1 }
+  while not @is_boundary(end) { end += 1 }
+  (start, end)
+}
+
+pub fn Backlog.remove(edit self, start: Size, end: Size) {
+  @entries.copy_items(end, start, @size - end)
+  @size -= end - start
+}
+
+fn Backlog.insert(edit self, start: Size, group: Patch) {
+  @entries.copy_items(start, start + group.size, @size - start)
+  @size += group.size
+
+  var at = start
+  group.each(write => {
+    @entries[at] = Entry { address: write.address, value: write.value, starts_group: at == start }
+    at += 1
+  })
 }
