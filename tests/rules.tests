@@ -1,0 +1,156 @@
+// Plays generated games through the public interface, and checks the rules in NOTES.md by watching
+// the screen.
+
+import random
+import vblank { Cost, Costs, Memory, Options, Queue, Refusal, Write, memory_size }
+import ../src/drawing { Block, Pattern, play }
+
+// A value's upper bits are the number of the group that wrote it, so the screen shows whose each
+// cell is. The lowest bit is left for the pattern.
+const max_groups = 127
+
+fn author(value: u8) -> Int { value / 2 }
+
+// An accepted group that hasn't reached the screen, and how many more frames it may take.
+data Awaited { number: Int, writes: List<Write>, frames_left: Int }
+
+type Game {
+  queue: Queue,
+  screen: Memory = [0; memory_size],
+  direct: Memory = [0; memory_size],  // The plain version, which makes each write at once.
+  accepted: Int = 0,
+  awaited: List<Awaited> = [],
+}
+
+fn offer(edit queue: Queue, writes: [Write]) -> Refusal? {
+  if writes is [only] {
+    queue.write(only) catch refusal { return refusal }
+  } else {
+    queue.write_group(writes) catch refusal { return refusal }
+  }
+
+  none
+}
+
+// What a group costs when it has a pause to itself.
+fn cycles_alone(writes: [Write], costs: Costs) -> Int {
+  var roomy = Queue.new(Options { budget: u32.max_value(), costs })
+  roomy.write_group(writes)
+  play(roomy.next_frame().commands.bytes(), costs).cycles
+}
+
+fn Game.draw(edit self, block: Block) {
+  if @accepted == max_groups { return }
+  number = @accepted + 1
+  writes = block.writes().map(write => Write { ..write, value: u8(number * 2 + write.value % 2) })
+  before = copy @queue
+  refusal = offer(edit @queue, writes)
+
+  if writes.size > 120 {
+    expect refusal == :over_capacity(writes.size)
+  } else {
+    cycles = cycles_alone(writes, before.options.costs)
+    if cycles > before.options.budget {
+      expect refusal == :over_budget(cycles)
+    } else if refusal is not none {
+      expect refusal == :full and before.backlog() + writes.size > 120
+    }
+  }
+
+  if refusal is not none {
+    expect drained(@queue) == drained(before)
+    return
+  }
+
+  for write in writes { @direct[write.address] = write.value }
+  @accepted = number
+  @awaited.push(Awaited { number, writes, frames_left: @awaited.size + 1 })
+}
+
+fn drained(take queue: Queue) -> List<List<u8>> {
+  var frames = List<List<u8>>()
+  while queue.backlog() > 0 { frames.push(copy queue.next_frame().commands.bytes()) }
+  frames
+}
+
+fn Game.show_frame(edit self) {
+  before = @queue.backlog()
+  frame = @queue.next_frame()
+  played = play(frame.commands.bytes(), @queue.options.costs)
+  expect played.cycles == frame.cycles and played.cycles <= @queue.options.budget
+  expect frame.backlog == @queue.backlog() and (frame.backlog < before or before == 0)
+
+  var applied = copy @screen
+  frame.commands.apply(edit applied)
+  for write in played.writes {
+    expect author(write.value) > author(@screen[write.address])
+    @screen[write.address] = write.value
+  }
+
+  expect applied == @screen
+
+  // If any of a group is on the screen, none of its cells shows anything older.
+  @awaited.retain(group => group.writes.any(write => author(@screen[write.address]) < group.number))
+  for edit group in @awaited {
+    expect group.writes.all(write => author(@screen[write.address]) != group.number)
+    group.frames_left -= 1
+    expect group.frames_left > 0
+  }
+
+  if frame.backlog == 0 { expect @screen == @direct }
+}
+
+fn Game.drain(edit self) {
+  while @queue.backlog() > 0 { @show_frame() }
+  expect @screen == @direct
+}
+
+type Step = draw(Block) | draw_corner(Block) | frame
+
+test "the rules hold with any budget and costs" (options: Options, steps: List<Step>) {
+  var game = Game { queue: Queue.new(options) }
+  for step in steps {
+    match step {
+      :draw(block) => game.draw(block)
+      :draw_corner(block) => game.draw(Block { ..block, width: 1, height: 1 })
+      :frame => game.show_frame()
+    }
+  }
+
+  game.drain()
+}
+
+fn random_cost(edit rng: random.Rng) -> Cost {
+  Cost { setup: u16(rng.below(40)), per_cell: u16(rng.below(10)) }
+}
+
+// Generated budgets are seldom close to what the groups cost, and generated games are short.
+test "the rules hold in a long game with a tight budget" (seed: u64) {
+  set_time_limit(120s)
+
+  var rng = random.new(seed)
+  costs = Costs {
+    horizontal_run: random_cost(edit rng),
+    horizontal_fill: random_cost(edit rng),
+    vertical_run: random_cost(edit rng),
+    vertical_fill: random_cost(edit rng),
+  }
+
+  var game = Game { queue: Queue.new(Options { budget: u32(20 + rng.below(300)), costs }) }
+  largest = 1 + rng.below(7)
+  steps_per_frame = 2 + rng.below(30)
+  for _ in 0..130 {
+    if rng.below(steps_per_frame) == 0 { game.show_frame() }
+    side = if rng.below(3) == 0 { 1 } else { largest }
+    game.draw(Block {
+      left: rng.below(8),
+      top: rng.below(8),
+      width: 1 + rng.below(side),
+      height: 1 + rng.below(side),
+      pattern: Pattern.all[rng.below(4)],
+      shade: rng.below(2),
+    })
+  }
+
+  game.drain()
+}
