@@ -7,6 +7,7 @@ import ./src/backlog { Backlog }
 import ./src/bursts
 import ./src/commands
 import ./src/patch { Patch }
+import ./src/trend { Trend }
 import ./src/video
 
 pub const columns = video.columns
@@ -28,10 +29,12 @@ pub type Costs = commands.Costs
 pub type Command = commands.Command
 pub type CommandList = commands.CommandList
 pub type CommandReader = commands.CommandReader
+pub type Patience = trend.Patience
 
 pub data Options {
   budget: u32 = 600,  // The cycles in one pause.
   costs: Costs = Costs {},
+  patience: Patience = 4,  // How many times the backlog has to grow before frames warn of it.
 }
 
 pub type Refusal =
@@ -52,13 +55,14 @@ Refusal is Shown {
 pub data Frame {
   commands: CommandList,
   cycles: Int,
-  backlog: Size,  // The number of writes that were carried over.
+  backlog: Size,            // The number of writes that were carried over.
+  is_falling_behind: Bool,  // A warning that the backlog keeps growing.
 }
 
-pub type Queue { pub readonly options: Options, waiting: Backlog }
+pub type Queue { pub readonly options: Options, waiting: Backlog, growth: Trend }
 
 pub fn Queue.new(options: Options = Options {}) -> Queue {
-  Queue { options, waiting: Backlog.new() }
+  Queue { options, waiting: Backlog.new(), growth: Trend.new() }
 }
 
 // The number of writes that are waiting.
@@ -71,7 +75,10 @@ pub fn Queue.write(edit self, write: Write) fails Refusal { @write_group([write]
 pub fn Queue.write_group(edit self, writes: [Write]) fails Refusal {
   group = Patch.of(writes)
   if @options.why_too_large(group) is some(refusal) { fail refusal }
-  if not @waiting.add(group, merged => @options.why_too_large(merged) is none) { fail :full }
+  if not @waiting.add(group, merged => @options.why_too_large(merged) is none) {
+    @growth.record_overflow()
+    fail :full
+  }
 }
 
 fn Options.why_too_large(self, group: Patch) -> Refusal? {
@@ -101,5 +108,6 @@ pub fn Queue.next_frame(edit self) -> Frame {
   }
 
   @waiting.remove(0, fitting)
-  Frame { commands: list, cycles, backlog: @waiting.size }
+  @growth.record_frame(u8(@waiting.size), @options.patience)
+  Frame { commands: list, cycles, backlog: @waiting.size, is_falling_behind: @growth.is_warning }
 }

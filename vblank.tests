@@ -136,3 +136,25 @@ test "a group that finds no room supersedes nothing" {
   expect queue.write_group(across(0, 0, "ab")) fails :full
   expect queue.sent().starts_with("horizontal_run 0,0 *;")
 }
+
+test "frames warn when a game writes more than they can send, until it catches up" {
+  var queue = Queue.new(Options { budget: 32 }), warnings = List<Bool>()
+  for pair in scattered(10).chunks(2) {
+    queue.write_each(pair)
+    warnings.push(queue.next_frame().is_falling_behind)
+  }
+
+  while queue.backlog() > 0 { warnings.push(queue.next_frame().is_falling_behind) }
+  expect warnings == [false, false, false, true, true, true, true, false, false, false]
+}
+
+test "frames warn when the queue keeps turning writes away, though it can't grow" {
+  var queue = Queue.new(Options { budget: 32, patience: 2 })
+  queue.write_each(scattered(capacity))
+  expect not queue.next_frame().is_falling_behind
+  queue.write(Write.color(0, 1))
+  expect not queue.next_frame().is_falling_behind
+  queue.write(Write.color(2, 1))
+  expect queue.write(Write.color(4, 1)) fails :full
+  expect queue.next_frame().is_falling_behind
+}

@@ -1,0 +1,34 @@
+// Watches the backlog after each frame, and warns when it keeps growing.
+
+pub type Patience = u8 where it >= 1
+
+// Growth is counted in two ways. A streak catches steady growth, even below an earlier peak, and
+// new peaks catch growth that's slow or uneven. Neither is counted past the patience.
+pub type Trend {
+  last: u8 = 0,
+  streak: u8 = 0,
+  peak: u8 = 0,
+  new_peaks: u8 = 0,
+  has_overflowed: Bool = false,
+  pub readonly is_warning: Bool = false,
+}
+
+pub fn Trend.new() -> Trend { Trend {} }
+
+// A full queue can't grow, so a frame in which it turned a write away counts as a new peak.
+pub fn Trend.record_overflow(edit self) { @has_overflowed = true }
+
+pub fn Trend.record_frame(edit self, backlog: u8, patience: Patience) {
+  if backlog <= @peak / 2 {
+    self = Trend { last: backlog, peak: backlog }
+    return
+  }
+
+  if backlog <= @last { @streak = 0 } else if @streak < patience { @streak += 1 }
+  if (backlog > @peak or @has_overflowed) and @new_peaks < patience { @new_peaks += 1 }
+  if max(@streak, @new_peaks) >= patience { @is_warning = true }
+
+  @last = backlog
+  @peak = max(@peak, backlog)
+  @has_overflowed = false
+}

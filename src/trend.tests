@@ -1,0 +1,27 @@
+// Marks each frame that warns with a "!".
+fn warnings(backlogs: [u8]) -> Text {
+  var trend = Trend {}, marks = ""
+  for backlog in backlogs {
+    trend.record_frame(backlog, 3)
+    marks.push(if trend.is_warning { '!' } else { '.' })
+  }
+
+  marks
+}
+
+test "growth is reported whether it's steady, slow, uneven or below an earlier peak" {
+  expect warnings([1, 2, 3, 4]) == "..!!"
+  expect warnings([1, 1, 1, 1, 1, 2, 2, 2, 2, 2, 3]) == "..........!"
+  expect warnings([10, 9, 12, 11, 14, 13]) == "....!!"
+  expect warnings([100, 60, 61, 62, 63]) == "....!"
+}
+
+test "bursts that drain and a level backlog aren't reported" {
+  expect warnings([100, 80, 60, 40, 20, 0]) == "......"
+  expect warnings([10, 0, 20, 0, 30, 0, 40]) == "......."
+  expect warnings([10, 12, 10, 12, 10, 12, 12, 12]) == "........"
+}
+
+test "a warning lasts until the backlog is down to half its peak" {
+  expect warnings([20, 30, 40, 30, 21, 20, 21]) == "..!!!.."
+}
