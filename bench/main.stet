@@ -1,0 +1,52 @@
+// Times the queue on an ordinary frame, and on the most work that it can be given.
+
+import vblank { Options, Queue, Write, capacity }
+import extra/timing
+
+// A queueful of different values, `step` addresses apart.
+fn spaced(step: Int) -> List<Write> {
+  List.filled_by(capacity, i => Write { address: u16(i * step), value: u8(i) })
+}
+
+fn queue_of(writes: [Write], options: Options = Options {}) -> Queue {
+  var queue = Queue.new(options)
+  for write in writes { queue.write(write) }
+  queue
+}
+
+// Writes a column, a score and a color, and sends them.
+fn ordinary_frame(column: [Write]) -> Int {
+  var queue = Queue.new()
+  queue.write_group(column)
+  for digit in 0..4 { queue.write(Write.tile(20 + digit, 0, u8('0' + digit))) }
+  queue.write(Write.color(3, 17))
+  queue.next_frame().cycles
+}
+
+fn first_frame(start: Queue) -> Int {
+  var queue = copy start
+  queue.next_frame().cycles
+}
+
+fn with_group(start: Queue, group: [Write]) -> Int {
+  var queue = copy start
+  queue.write_group(group)
+  queue.backlog()
+}
+
+fn main() {
+  column = timing.inputs([List.filled_by(28, i => Write.tile(7, 2 + i, u8(i / 9)))])
+  scattered = timing.inputs([spaced(7)])
+  full = timing.inputs([queue_of(spaced(1)), queue_of(spaced(7))])
+  roomy = timing.inputs([queue_of(spaced(1), Options { budget: 2000 })])
+  cover = spaced(1)
+
+  report = timing.run((edit bench) => {
+    bench.time("write and send an ordinary frame", column, ordinary_frame)
+    bench.time("120 single writes", scattered, writes => queue_of(writes).backlog())
+    bench.time("a frame from a full queue", full, queue => first_frame(queue))
+    bench.time("a group that supersedes 120 writes", roomy, queue => with_group(queue, cover))
+  })
+
+  Console.print(report.text())
+}
