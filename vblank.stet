@@ -69,7 +69,11 @@ pub fn Queue.new(options: Options = Options {}) -> Queue {
 pub fn Queue.backlog(self) -> Size { @waiting.size }
 
 // Queues one write, as a group of its own.
-pub fn Queue.write(edit self, write: Write) fails Refusal { @write_group([write]) }
+pub fn Queue.write(edit self, write: Write) fails Refusal {
+  run = @options.costs.horizontal_run
+  if Int(run.setup) + run.per_cell <= @options.budget and @waiting.add_lone(write) { return }
+  @write_group([write])
+}
 
 // Queues writes that have to appear in the same frame.
 pub fn Queue.write_group(edit self, writes: [Write]) fails Refusal {

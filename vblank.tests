@@ -1,4 +1,4 @@
-import ./src/drawing { across, describe, down }
+import ./src/drawing { Block, across, describe, down }
 
 fn Queue.write_each(edit self, writes: [Write]) {
   for write in writes { @write(write) }
@@ -157,4 +157,27 @@ test "frames warn when the queue keeps turning writes away, though it can't grow
   queue.write(Write.color(2, 1))
   expect queue.write(Write.color(4, 1)) fails :full
   expect queue.next_frame().is_falling_behind
+}
+
+test "the shortcut for one write does what a group of one does" (blocks: List<Block>, budget: u8) {
+  var fast = Queue.new(Options { budget })
+  for block in blocks {
+    _ = fast.write_group(block.writes()) catch _ {}
+    for write in block.writes() {
+      var plain = copy fast
+      changed = Write { ..write, value: '!' }
+      _ = fast.write(changed) catch _ {}
+      _ = plain.write_group([changed]) catch _ {}
+      expect fast == plain
+    }
+  }
+}
+
+test "a write that was kept apart from a group joins it once it fits" {
+  var queue = Queue.new(Options { budget: 64 })
+  queue.write_group(across(0, 0, "--------"))
+  queue.write(Write.tile(4, 0, 'x'))
+  expect queue.backlog() == 9
+  queue.write(Write.tile(4, 0, '-'))
+  expect queue.backlog() == 8
 }

@@ -71,6 +71,22 @@ pub fn Backlog.add(edit self, take group: Patch, fits: fn(Patch) -> Bool) -> Boo
   true
 }
 
+// A shortcut for `add` with one write, which needs no patch. Returns false, and changes nothing, if
+// the write's cell is in a larger group or there's no room.
+pub fn Backlog.add_lone(edit self, write: Write) -> Bool {
+  if @entries[..@size].find_last_where(entry => entry.address == write.address) is some(at) {
+    if not @is_boundary(at) or not @is_boundary(at + 1) { return false }
+    if @entries[..at].any(entry => entry.address == write.address) { return false }
+    @entries[at].value = write.value
+  } else {
+    if @size == capacity { return false }
+    @entries[@size] = Entry { address: write.address, value: write.value, starts_group: true }
+    @size += 1
+  }
+
+  true
+}
+
 // Where the group that an entry is in starts and ends.
 fn Backlog.group_around(self, at: Size) -> (Size, Size) {
   var start = at, end = at + 1
