@@ -60,8 +60,12 @@ pub data Frame {
 }
 
 pub type Queue { pub readonly options: Options, waiting: Backlog, growth: Trend }
+  claim every pub method { @options == old @options }
 
 pub fn Queue.new(options: Options = Options {}) -> Queue {
+  claim result.options == options
+  claim never allocates
+
   Queue { options, waiting: Backlog.new(), growth: Trend.new() }
 }
 
@@ -70,6 +74,9 @@ pub fn Queue.backlog(self) -> Size { @waiting.size }
 
 // Queues one write, as a group of its own.
 pub fn Queue.write(edit self, write: Write) fails Refusal {
+  claim if fails { identical(@waiting, old @waiting) }
+  claim never allocates
+
   run = @options.costs.horizontal_run
   if Int(run.setup) + run.per_cell <= @options.budget and @waiting.add_lone(write) { return }
   @write_group([write])
@@ -77,6 +84,10 @@ pub fn Queue.write(edit self, write: Write) fails Refusal {
 
 // Queues writes that have to appear in the same frame.
 pub fn Queue.write_group(edit self, writes: [Write]) fails Refusal {
+  claim if fails { identical(@waiting, old @waiting) }
+  claim if (old self).backlog() == 0 { never fails Refusal.full }
+  claim never allocates
+
   group = Patch.of(writes)
   if @options.why_too_large(group) is some(refusal) { fail refusal }
   if not @waiting.add(group, merged => @options.why_too_large(merged) is none) {
@@ -94,12 +105,24 @@ fn Options.why_too_large(self, group: Patch) -> Refusal? {
 // Removes and returns what to send in the next pause. That's everything if it fits, and otherwise
 // groups from the front, up to a point where one more wouldn't fit.
 pub fn Queue.next_frame(edit self) -> Frame {
+  claim result.cycles == commands.cycles_to_run(result.commands.bytes(), @options.costs)
+  claim result.cycles <= @options.budget
+  claim @waiting.is_rest_of(old @waiting)
+  claim if result.backlog == 0 { not result.is_falling_behind }
+  claim never allocates
+
   var list = CommandList.new(), cycles = 0
   var fitting: Size = 0, too_many = @waiting.size, next: Size? = @waiting.size
 
   // Groups are priced together, since they may join or supersede each other. The first always fits,
   // or it would have been refused.
   while next is some(count) {
+    invariant cycles == commands.cycles_to_run(list.bytes(), @options.costs)
+    invariant cycles <= @options.budget
+    invariant fitting <= @waiting.size and @waiting.is_boundary(fitting)
+    invariant too_many <= @waiting.size
+    invariant if next is some(at) { at <= @waiting.size and @waiting.is_boundary(at) }
+
     trial = bursts.encode(@waiting.first_changes(count), @options.costs)
     trial_cycles = trial.cycles(@options.costs)
     if trial_cycles <= @options.budget {

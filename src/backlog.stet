@@ -21,6 +21,8 @@ pub fn Backlog.is_boundary(self, at: Size) -> Bool {
 
 // A boundary strictly between two positions and near their middle, if there's any between them.
 pub fn Backlog.boundary_between(self, low: Size, high: Size) -> Size? {
+  claim if result is some(at) { low < at < high and @is_boundary(at) }
+
   middle = (low + high) / 2 + 1
   for at in reverse low + 1..middle {
     if @is_boundary(at) { return at }
@@ -109,4 +111,12 @@ fn Backlog.insert(edit self, start: Size, group: Patch) {
     @entries[at] = Entry { address: write.address, value: write.value, starts_group: at == start }
     at += 1
   })
+}
+
+// Whether this is an earlier backlog without some whole groups from its front.
+pub spec fn Backlog.is_rest_of(self, earlier: Backlog) -> Bool {
+  sent = earlier.size - @size
+  sent >= 0
+    and @entries[..@size] == earlier.entries[sent..earlier.size]
+    and (sent == 0 or @size == 0 or @entries[0].starts_group)
 }

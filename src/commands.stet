@@ -6,7 +6,7 @@
 import ./video { Address, Memory, columns }
 
 // The most cells that a queue holds, and so the most that a list has to write. That's four whole
-// columns, and keeps a queue within 512 bytes.
+// columns, and makes a queue 520 bytes.
 pub const capacity = 120
 
 const header_size = 3
@@ -85,13 +85,33 @@ pub CommandReader is Iterator {
 
 // How long the console takes to run the list.
 pub fn CommandList.cycles(self, costs: Costs) -> Int {
-  var total = 0
-  for command in @iter() {
+  claim result == cycles_to_run(@bytes(), costs)
+
+  var total = 0, reader = @iter()
+  while reader.next() is some(command) {
+    invariant total + cycles_to_run(reader.rest, costs) == cycles_to_run(@bytes(), costs)
+
     cost = costs.of_kind(command.kind)
     total += Int(cost.setup) + Int(cost.per_cell) * command.count
   }
 
   total
+}
+
+// What the console charges for a list's bytes. The claims about the budget rest on this, so it
+// shares no code with the reader.
+pub spec fn cycles_to_run(bytes: [u8], costs: Costs) -> Int {
+  if bytes.size < 3 { return 0 }
+
+  count = Int(bytes[2])
+  (cost, size) = match bytes[0] / 16 {
+    0 => (costs.horizontal_run, 3 + count)
+    1 => (costs.horizontal_fill, 4)
+    2 => (costs.vertical_run, 3 + count)
+    else => (costs.vertical_fill, 4)
+  }
+
+  cost.setup + cost.per_cell * count + cycles_to_run(bytes[min(size, bytes.size)..], costs)
 }
 
 // Runs the list, as the console would.

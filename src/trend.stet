@@ -19,6 +19,8 @@ pub fn Trend.new() -> Trend { Trend {} }
 pub fn Trend.record_overflow(edit self) { @has_overflowed = true }
 
 pub fn Trend.record_frame(edit self, backlog: u8, patience: Patience) {
+  claim if backlog == 0 { not @is_warning }
+
   if backlog <= @peak / 2 {
     self = Trend { last: backlog, peak: backlog }
     return
