@@ -12,6 +12,7 @@ pub type Trend {
   has_overflowed: Bool = false,
   pub readonly is_warning: Bool = false,
 }
+  claim @last >= @peak / 2
 
 pub fn Trend.new() -> Trend { Trend {} }
 
@@ -33,4 +34,20 @@ pub fn Trend.record_frame(edit self, backlog: u8, patience: Patience) {
   @last = backlog
   @peak = max(@peak, backlog)
   @has_overflowed = false
+}
+
+// This is only here for its claim: whatever came before, a backlog that grows in as many frames in
+// a row as the patience gets a warning.
+pub fn steady_growth_warns(edit trend: Trend, backlogs: [u8], patience: Patience) {
+  require backlogs.size >= patience
+  require backlogs[0] > trend.last, every i in 1..backlogs.size { backlogs[i] > backlogs[i - 1] }
+  claim trend.is_warning
+
+  for done, backlog in backlogs {
+    invariant trend.last == if done == 0 { old trend.last } else { backlogs[done - 1] }
+    invariant trend.streak >= min(done, patience)
+    invariant if done >= patience { trend.is_warning }
+
+    trend.record_frame(backlog, patience)
+  }
 }
