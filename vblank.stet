@@ -5,7 +5,7 @@ pub module
 
 import ./src/backlog { Backlog }
 import ./src/bursts
-import ./src/commands
+import ./src/commands { cycles_to_run }
 import ./src/patch { Patch }
 import ./src/trend { Trend }
 import ./src/video
@@ -52,6 +52,7 @@ Refusal is Shown {
   }
 }
 
+// What to send in one pause. The queue has forgotten these writes, so run every frame, in order.
 pub data Frame {
   commands: CommandList,
   cycles: Int,
@@ -59,6 +60,7 @@ pub data Frame {
   is_falling_behind: Bool,  // A warning that the backlog keeps growing.
 }
 
+// A plain value of 520 bytes, with nothing on the heap.
 pub type Queue { pub readonly options: Options, waiting: Backlog, growth: Trend }
   claim every pub method { @options == old @options }
 
@@ -82,10 +84,16 @@ pub fn Queue.write(edit self, write: Write) fails Refusal {
   @write_group([write])
 }
 
-// Queues writes that have to appear in the same frame.
+// Queues writes that have to appear in the same frame. It accepts all of them or none.
 pub fn Queue.write_group(edit self, writes: [Write]) fails Refusal {
+  spec cells = Patch.of(writes)
+  spec options = old @options
+  spec could_fit = cells.size <= capacity
+    and cycles_to_run(bursts.encode(cells, options.costs).bytes(), options.costs) <= options.budget
+
+  claim if not could_fit { fails }
+  claim if could_fit and (old self).backlog() == 0 { succeeds }
   claim if fails { identical(@waiting, old @waiting) }
-  claim if (old self).backlog() == 0 { never fails Refusal.full }
   claim never allocates
 
   group = Patch.of(writes)
@@ -105,9 +113,16 @@ fn Options.why_too_large(self, group: Patch) -> Refusal? {
 // Removes and returns what to send in the next pause. That's everything if it fits, and otherwise
 // groups from the front, up to a point where one more wouldn't fit.
 pub fn Queue.next_frame(edit self) -> Frame {
-  claim result.cycles == commands.cycles_to_run(result.commands.bytes(), @options.costs)
+  spec earlier = old @waiting
+
+  claim result.cycles == cycles_to_run(result.commands.bytes(), @options.costs)
   claim result.cycles <= @options.budget
-  claim @waiting.is_rest_of(old @waiting)
+  claim @waiting.is_rest_of(earlier)
+  claim if @waiting.size < earlier.size {
+    result.commands
+      == bursts.encode(earlier.first_changes(earlier.size - @waiting.size), @options.costs)
+  }
+
   claim if result.backlog == 0 { not result.is_falling_behind }
   claim never allocates
 
@@ -117,9 +132,13 @@ pub fn Queue.next_frame(edit self) -> Frame {
   // Groups are priced together, since they may join or supersede each other. The first always fits,
   // or it would have been refused.
   while next is some(count) {
-    invariant cycles == commands.cycles_to_run(list.bytes(), @options.costs)
+    invariant cycles == cycles_to_run(list.bytes(), @options.costs)
     invariant cycles <= @options.budget
     invariant fitting <= @waiting.size and @waiting.is_boundary(fitting)
+    invariant if fitting > 0 {
+      list == bursts.encode(@waiting.first_changes(fitting), @options.costs)
+    }
+
     invariant too_many <= @waiting.size
     invariant if next is some(at) { at <= @waiting.size and @waiting.is_boundary(at) }
 
