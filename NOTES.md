@@ -4,6 +4,7 @@
 - **What does the console look like?** SPEC.md doesn't say. Here it has a map of 32 by 30 tiles and then 32 palette colors, at a byte each. The pictures of the tiles are in ROM. The default budget and cycle costs are invented too, and a game can give its own.
 - **May a small group jump ahead of a large one that doesn't fit?** Here it may not. A frame takes groups from the front of the queue, so small writes can't starve a large group, at the price of some idle cycles.
 - **What if a write supersedes only part of a group?** Dropping that part would show the rest of the group without it. So the two become one group if that fits in a pause, and otherwise both are kept whole.
+- **When is a group "too large ever to fit"?** Here, when it has more cells than the queue holds, or the commands chosen for it alone are over the budget. Those aren't always the cheapest possible, so a tangled group just over the budget is refused even if a full search could have squeezed it in.
 
 ## Rules that must always hold
 1. A frame's commands never take more cycles than the budget.

@@ -1,3 +1,86 @@
 # vblank
 
-A tiny queue for an invented console. It merges tile and palette writes into cheap bursts, and fits them into the pause between frames.
+A tiny queue for an invented console, whose video memory can only change in a short pause after each picture. Write tiles and colors whenever you like. The queue drops writes that are superseded, joins neighbors into runs and fills, and gives you the commands that fit in the next pause. It carries the rest over, and warns if the backlog keeps growing.
+
+## Using it
+
+Add this folder to your project with `stet add DIR homebrew/vblank`.
+
+```stet
+import homebrew/vblank { Memory, Queue, Write, memory_size }
+
+fn main() {
+  var queue = Queue.new()
+  for column in 0..32 { queue.write(Write.tile(column, 29, '=')) }
+  queue.write(Write.color(0, 0x0f))
+  queue.write(Write.color(0, 0x21))  // This supersedes the last write.
+
+  // Both halves of the door appear in the same frame.
+  queue.write_group([Write.tile(5, 10, 'n'), Write.tile(5, 11, 'H')])
+
+  // Do this once in each pause. The queue forgets what it returns, so don't skip a frame.
+  var memory: Memory = [0; memory_size]
+  frame = queue.next_frame()
+  frame.commands.apply(edit memory)
+  if frame.is_falling_behind { Log.line("{frame.backlog} writes are waiting") }
+
+  Console.print("{frame.commands.bytes().size} bytes, {frame.cycles} cycles")  // 13 bytes, 234 cycles
+}
+```
+
+The demo plays a short scene, and prints its commands and screens:
+
+    stet build demo/main.stet -o tmp/demo && tmp/demo
+
+| Call | What it does |
+|-|-|
+| `Queue.new(Options { budget, costs, patience })` | Makes a queue. Each option has a default: 600 cycles, the costs below, and 4. |
+| `write(write)` | Queues one write. |
+| `write_group(writes)` | Queues writes that have to appear in the same frame. |
+| `backlog()` | Counts the writes that are waiting. A queue holds 120. |
+| `next_frame()` | Returns the next pause's `commands`, with `cycles`, `backlog` and `is_falling_behind`. |
+| `commands.bytes()`, `.iter()`, `.apply(edit memory)` | Give the packed list, decode it, or run it. |
+
+A write or a group can fail with a `Refusal`. After `:full`, try again once a frame has made room. `:over_budget(cycles)` and `:over_capacity(cells)` mean that the group will never be accepted, so split it.
+
+## The console
+
+Video memory is 992 bytes: a map of 32 by 30 tiles, row by row, and then 32 palette colors. In hex, a command is `KA AA NN` and then its values, where K is the kind, AAA is the first address and NN is the number of cells.
+
+| K | Kind | Address step | Values | Default cycles |
+|-|-|-|-|-|
+| 0 | `horizontal_run` | 1 | one for each cell | 24, and 8 a cell |
+| 1 | `horizontal_fill` | 1 | one | 30, and 4 a cell |
+| 2 | `vertical_run` | 32 | one for each cell | 28, and 8 a cell |
+| 3 | `vertical_fill` | 32 | one | 34, and 4 a cell |
+
+A command may carry on into the next row, or from the map into the palette. To change a cost, pass `Costs { vertical_run: Cost { setup: 40, per_cell: 10 } }`.
+
+## How it decides
+
+- **What's sent.** A frame has everything, if that fits. Otherwise it has groups from the front of the queue, up to a point where one more wouldn't fit.
+- **What's dropped.** A group that shares cells with a waiting one merges with it and takes its place in line, so it can appear before writes that were made in between. If together they'd be too large, both are kept whole. A frame never writes a cell twice.
+- **How it's joined.** It tries all rows, all columns, and each cell along its longer line. It finds the best split of each into runs and fills, and takes the cheapest.
+- **When it warns.** The warning starts once the backlog has grown for `patience` frames in a row, or has reached that many new peaks. A frame in which the queue was too full for a write counts as a new peak. The warning and both counts are cleared when the backlog is down to half its peak.
+
+## Size and speed
+
+A queue is 520 bytes and a frame is 512. A call also uses several KB of stack. On one x86-64 core, bench/main.stet takes about 30 ns for a single write, 2 µs to write and send an ordinary frame, and 11 µs to pick a frame from a full queue.
+
+## What's proved
+
+These hold for every call that returns, with any budget and costs:
+
+- A frame's bytes never cost more than the budget, and `frame.cycles` is their exact cost.
+- A frame is encoded from exactly the writes that it takes off the front of the queue. It never stops inside a stored group, and leaves the rest as they were.
+- A group is refused if it's over the capacity, or if the commands chosen for it are over the budget. An empty queue accepts any other group. Counting its cells and choosing its commands are only tested.
+- A refusal leaves the waiting writes as they were.
+- A frame that empties the queue never warns. The rule for warnings always fires on a backlog that grows for `patience` frames in a row, though how the queue feeds that rule is only tested.
+
+The compiler also checks that a queue never uses the heap.
+
+## What's only tested
+
+Generated games (tests/rules.tests) run each frame's bytes on a separate, plain console. They check that drained memory equals making every accepted write in order, that no frame shows part of a group, even after merging, and that no write is starved. Other tests check that the commands write exactly the right cells, and cost no more than the best that rows alone or columns alone could do. The other rules for the warning are tested on examples.
+
+Some indexes and sums are checked at run time. So a column, row or palette slot that's out of range panics. Test one that may be off the map with `Column.of(x)`, `Row.of(y)` or `PaletteSlot.of(n)`.
