@@ -24,7 +24,7 @@ fn main() {
   frame.commands.apply(edit memory)
   if frame.is_falling_behind { Log.line("{frame.backlog} writes are waiting") }
 
-  Console.print("{frame.commands.bytes().size} bytes, {frame.cycles} cycles")  // 13 bytes, 234 cycles
+  Console.print("{frame.commands.bytes().size} bytes, {frame.cycles} cycles")  // 13 bytes, 238 cycles
 }
 ```
 
@@ -65,7 +65,7 @@ A command may carry on into the next row, or from the map into the palette. To c
 
 ## Size and speed
 
-A queue is 520 bytes and a frame is 512. A call also uses several KB of stack. On one x86-64 core, bench/main.stet takes about 30 ns for a single write, 2 µs to write and send an ordinary frame, and 11 µs to pick a frame from a full queue.
+A queue is 520 bytes and a frame is 512. A call also uses several KB of stack. On one x86-64 core, the best times in bench/main.stet are about 30 ns for a single write, 2 µs to write and send an ordinary frame, and 11 µs to pick a frame from a full queue.
 
 ## What's proved
 
