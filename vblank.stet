@@ -86,10 +86,7 @@ pub fn Queue.write(edit self, write: Write) fails Refusal {
 
 // Queues writes that have to appear in the same frame. It accepts all of them or none.
 pub fn Queue.write_group(edit self, writes: [Write]) fails Refusal {
-  spec cells = Patch.of(writes)
-  spec options = old @options
-  spec could_fit = cells.size <= capacity
-    and cycles_to_run(bursts.encode(cells, options.costs).bytes(), options.costs) <= options.budget
+  spec could_fit = (old @options).why_too_large(Patch.of(writes)) is none
 
   claim if not could_fit { fails }
   claim if could_fit and (old self).backlog() == 0 { succeeds }
@@ -105,6 +102,10 @@ pub fn Queue.write_group(edit self, writes: [Write]) fails Refusal {
 }
 
 fn Options.why_too_large(self, group: Patch) -> Refusal? {
+  claim (result is none)
+    == (group.size <= capacity
+      and cycles_to_run(bursts.encode(group, @costs).bytes(), @costs) <= @budget)
+
   if group.size > capacity { return :over_capacity(group.size) }
   cycles = bursts.encode(group, @costs).cycles(@costs)
   if cycles > @budget { :over_budget(cycles) } else { none }

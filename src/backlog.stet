@@ -49,8 +49,15 @@ pub fn Backlog.first_changes(self, count: Size) -> Patch {
 // until one would make it too large. It takes the place of the last that it absorbed. If it stayed
 // at the back, a cell that's rewritten in every frame might never be sent.
 pub fn Backlog.add(edit self, take group: Patch, fits: fn(Patch) -> Bool) -> Bool {
+  claim result or identical(self, old self)
+  claim if old @size == 0 and (old group).size <= capacity { result }
+
   var others = self, place = @size
   while others.entries[..place].find_last_where(entry => group.has(entry.address)) is some(shared) {
+    invariant if @size == 0 {
+      place == 0 and others.size == 0 and group.size == (old group).size
+    }
+
     (start, end) = others.group_around(shared)
     older = others.entries[start..end]
     if not older.all(entry => group.has(entry.address)) {
