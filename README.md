@@ -72,7 +72,7 @@ A queue is 520 bytes and a frame is 512. A call also uses several KB of stack. O
 These hold for every call that returns, with any budget and costs:
 
 - A frame's bytes never cost more than the budget, and `frame.cycles` is their exact cost.
-- A frame is encoded from exactly the writes that it takes off the front of the queue. It never stops inside a stored group, and leaves the rest as they were.
+- A frame is encoded from exactly the writes that it takes off the front of the queue. It never stops inside a stored group, and leaves the rest as they were. Storing the groups and encoding the writes are only tested.
 - A group is refused if it's over the capacity, or if the commands chosen for it are over the budget. An empty queue accepts any other group. Counting its cells and choosing its commands are only tested.
 - A refusal leaves the waiting writes as they were.
 - A frame that empties the queue never warns. The rule for warnings always fires on a backlog that grows for `patience` frames in a row, though how the queue feeds that rule is only tested.

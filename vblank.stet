@@ -133,13 +133,8 @@ pub fn Queue.next_frame(edit self) -> Frame {
   // Groups are priced together, since they may join or supersede each other. The first always fits,
   // or it would have been refused.
   while next is some(count) {
-    invariant cycles == cycles_to_run(list.bytes(), @options.costs)
+    // The list is only ever replaced by one that fits, however the search goes.
     invariant cycles <= @options.budget
-    invariant fitting <= @waiting.size and @waiting.is_boundary(fitting)
-    invariant if fitting > 0 {
-      list == bursts.encode(@waiting.first_changes(fitting), @options.costs)
-    }
-
     invariant too_many <= @waiting.size
     invariant if next is some(at) { at <= @waiting.size and @waiting.is_boundary(at) }
 

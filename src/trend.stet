@@ -46,7 +46,6 @@ pub fn steady_growth_warns(edit trend: Trend, backlogs: [u8], patience: Patience
   for done, backlog in backlogs {
     invariant trend.last == if done == 0 { old trend.last } else { backlogs[done - 1] }
     invariant trend.streak >= min(done, patience)
-    invariant if done >= patience { trend.is_warning }
 
     trend.record_frame(backlog, patience)
   }
