@@ -25,6 +25,19 @@ test "separate writes and groups are joined" {
   expect queue.sent() == "horizontal_run 2,1 SCORE42; horizontal_run 3,30 c; vertical_fill 0,5 3*#"
 }
 
+test "a fill spans groups, and is cut only between them" {
+  var queue = Queue.new(Options { budget: 70 })
+  for column in 0..12 by 4 { queue.write_group(across(column, 0, "----")) }
+  expect queue.sent() == "horizontal_fill 0,0 8*-"
+  expect queue.sent() == "horizontal_fill 8,0 4*-"
+}
+
+test "everything is sent if it fits, even where a part of it wouldn't" {
+  var queue = Queue.new(Options { budget: 50 })
+  queue.write_each(across(0, 0, "-") + across(4, 0, "-") + across(1, 0, "---"))
+  expect queue.sent() == "horizontal_fill 0,0 5*-"
+}
+
 test "a frame may use the whole budget, and not a cycle more" {
   (budget, cycles, left) = each((96, 96, 2), (95, 64, 3))
   var queue = Queue.new(Options { budget: u32(budget) })

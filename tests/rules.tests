@@ -2,8 +2,9 @@
 // the screen.
 
 import random
-import vblank { Cost, Costs, Memory, Options, Queue, Refusal, Write, memory_size }
-import ../src/drawing { Block, Pattern, play }
+import vblank { Memory, Options, Queue, Write, memory_size }
+import ../src/drawing { Block, play }
+import ./games { Step, cycles_alone, offer, random_block, random_costs }
 
 // A value's upper bits are the number of the group that wrote it, so the screen shows whose each
 // cell is. The lowest bit is left for the pattern.
@@ -20,23 +21,6 @@ type Game {
   direct: Memory = [0; memory_size],  // The plain version, which makes each write at once.
   accepted: Int = 0,
   awaited: List<Awaited> = [],
-}
-
-fn offer(edit queue: Queue, writes: [Write]) -> Refusal? {
-  if writes is [only] {
-    queue.write(only) catch refusal { return refusal }
-  } else {
-    queue.write_group(writes) catch refusal { return refusal }
-  }
-
-  none
-}
-
-// What a group costs when it has a pause to itself.
-fn cycles_alone(writes: [Write], costs: Costs) -> Int {
-  var roomy = Queue.new(Options { budget: u32.max_value(), costs })
-  roomy.write_group(writes)
-  play(roomy.next_frame().commands.bytes(), costs).cycles
 }
 
 fn Game.draw(edit self, block: Block) {
@@ -105,8 +89,6 @@ fn Game.drain(edit self) {
   expect @screen == @direct
 }
 
-type Step = draw(Block) | draw_corner(Block) | frame
-
 test "the rules hold with any budget and costs" (options: Options, steps: List<Step>) {
   var game = Game { queue: Queue.new(options) }
   for step in steps {
@@ -120,36 +102,18 @@ test "the rules hold with any budget and costs" (options: Options, steps: List<S
   game.drain()
 }
 
-fn random_cost(edit rng: random.Rng) -> Cost {
-  Cost { setup: u16(rng.below(40)), per_cell: u16(rng.below(10)) }
-}
-
 // Generated budgets are seldom close to what the groups cost, and generated games are short.
 test "the rules hold in a long game with a tight budget" (seed: u64) {
   set_time_limit(120s)
 
   var rng = random.new(seed)
-  costs = Costs {
-    horizontal_run: random_cost(edit rng),
-    horizontal_fill: random_cost(edit rng),
-    vertical_run: random_cost(edit rng),
-    vertical_fill: random_cost(edit rng),
-  }
-
+  costs = random_costs(edit rng)
   var game = Game { queue: Queue.new(Options { budget: u32(20 + rng.below(300)), costs }) }
   largest = 1 + rng.below(7)
   steps_per_frame = 2 + rng.below(30)
   for _ in 0..130 {
     if rng.below(steps_per_frame) == 0 { game.show_frame() }
-    side = if rng.below(3) == 0 { 1 } else { largest }
-    game.draw(Block {
-      left: rng.below(8),
-      top: rng.below(8),
-      width: 1 + rng.below(side),
-      height: 1 + rng.below(side),
-      pattern: Pattern.all[rng.below(4)],
-      shade: rng.below(2),
-    })
+    game.draw(random_block(edit rng, largest))
   }
 
   game.drain()
