@@ -11,7 +11,7 @@
 2. Writes that I group together appear in the same frame. The player never sees half of a group.
 3. A group that could never fit is refused, and a refusal changes nothing that was waiting.
 4. Once the queue is drained, video memory is what it would be if I had made every accepted write in order.
-5. The queue never gets stuck. Every frame sends at least the group at the front, and later writes never push mine back in line.
+5. The queue never gets stuck. Every frame sends at least the group at the front, and later writes never push mine back in line. They can make a group ahead of mine larger, so I'm promised a frame for each group in line, and no sooner.
 6. I'm warned when the backlog keeps growing, and not for one burst that's draining.
 7. The queue takes a few hundred bytes, and never uses the heap.
 

@@ -60,6 +60,7 @@ A command may carry on into the next row, or from the map into the palette. To c
 
 - **What's sent.** A frame has everything, if that fits. Otherwise it has groups from the front of the queue, up to a point where one more wouldn't fit.
 - **What's dropped.** A group that shares cells with a waiting one merges with it and takes its place in line, so it can appear before writes that were made in between. If together they'd be too large, both are kept whole. A frame never writes a cell twice.
+- **How long a write waits.** At most one frame for each group that's waiting once it's accepted, counting its own. That's never more than `backlog()` frames, or 120. It's usually far fewer, but don't count on that: a later group can merge with one that's ahead, and so take up a pause that the write would have shared.
 - **How it's joined.** It tries all rows, all columns, and each cell along its longer line. It finds the best split of each into runs and fills, and takes the cheapest.
 - **When it warns.** The warning starts once the backlog has grown for `patience` frames in a row, or has reached that many new peaks. A frame in which the queue was too full for a write counts as a new peak. The warning and both counts are cleared when the backlog is down to half its peak.
 

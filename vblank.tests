@@ -1,3 +1,4 @@
+import bytes
 import ./src/drawing { Block, across, describe, down }
 
 fn Queue.write_each(edit self, writes: [Write]) {
@@ -143,6 +144,29 @@ test "two overlapping groups that are redrawn in every frame don't starve each o
   }
 }
 
+test "a later group can delay a write, but not past a frame for each group that was in line" {
+  var queue = Queue.new()
+  queue.write(Write { address: 0, value: 'a' })
+  queue.write(Write { address: 500, value: 'b' })
+  var undisturbed = copy queue
+  expect undisturbed.sent() == "horizontal_run 0,0 a; horizontal_run 20,15 b"
+
+  // This takes the place of the first write, and a whole pause.
+  queue.write_group(List.filled_by(72, i => Write { address: u16(i), value: u8(i) }))
+  expect queue.next_frame().cycles == 600
+  expect queue.sent() == "horizontal_run 20,15 b"
+}
+
+test "the longest wait is 120 frames, however often the writes ahead are made again" {
+  var queue = Queue.new(Options { budget: 32 })
+  writes = scattered(capacity)
+  queue.write_each(writes)
+  for write in writes {
+    queue.write_each(writes[..capacity - 1])
+    expect queue.sent() == "horizontal_run {write.address % 32},{write.address / 32} *"
+  }
+}
+
 test "a group that finds no room supersedes nothing" {
   var queue = Queue.new()
   queue.write_each(scattered(capacity))
@@ -193,4 +217,16 @@ test "a write that was kept apart from a group joins it once it fits" {
   expect queue.backlog() == 9
   queue.write(Write.tile(4, 0, '-'))
   expect queue.backlog() == 8
+}
+
+// `memory_size` rounds up to what an allocator would give, so this measures many copies.
+fn size_in_bytes<T: Copy + Owned>(value: T) -> Int? {
+  (try bytes.memory_size(List.filled(4096, value))) / 4096
+}
+
+test "a queue and a frame take a few hundred bytes, however much is waiting" {
+  var queue = Queue.new()
+  queue.write_each(scattered(each(0, capacity)))
+  expect size_in_bytes(queue) == 520
+  expect size_in_bytes(queue.next_frame()) == 512
 }

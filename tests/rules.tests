@@ -48,7 +48,10 @@ fn Game.draw(edit self, block: Block) {
 
   for write in writes { @direct[write.address] = write.value }
   @accepted = number
-  @awaited.push(Awaited { number, writes, frames_left: @awaited.size + 1 })
+
+  // A group waits at most a frame for each group in line, and so never longer than the backlog.
+  frames_left = min(@awaited.size + 1, @queue.backlog())
+  @awaited.push(Awaited { number, writes, frames_left })
 }
 
 fn drained(take queue: Queue) -> List<List<u8>> {
