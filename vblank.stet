@@ -5,7 +5,8 @@ pub module
 
 import ./src/backlog { Backlog }
 import ./src/bursts
-import ./src/commands { cycles_to_run }
+import ./src/commands
+import ./src/console { cycles_to_run }
 import ./src/patch { Patch }
 import ./src/trend { Trend }
 import ./src/video

@@ -3,7 +3,10 @@
 // In hex, a command is KA AA NN and then its values. K is the kind, AAA is the first address and NN
 // is the number of cells. A run has a value for each cell, and a fill has one for them all.
 
-import ./video { Address, Memory, columns }
+must not panic
+
+import ./console { cycles_to_run, is_in_burst, lists_join, price, is_well_formed, value_written }
+import ./video { Address, Memory, columns, memory_size }
 
 // The most cells that a queue holds, and so the most that a list has to write. That's four whole
 // columns, and makes a queue 520 bytes.
@@ -44,18 +47,85 @@ pub fn Costs.of_kind(self, kind: Kind) -> Cost {
 // Writes `count` cells, starting at `address` and moving by the kind's stride.
 pub data Command { kind: Kind, address: Address, count: u8, values: [u8] }
 
-pub type CommandList { buffer: [u8; max_list_size], size: Size } where size <= max_list_size
+// What the command's first `count` writes put in a cell.
+spec fn Command.value_among_first(self, count: Int, cell: Int) -> u8? {
+  if not is_in_burst(cell, @address, @kind.stride, count) { return none }
+  @values.get(
+    if @kind.is_fill {
+      0
+    } else if @kind.stride == 1 {
+      cell - @address
+    } else {
+      (cell - @address) / 32
+    }
+  )
+}
 
-pub fn CommandList.new() -> CommandList { CommandList { buffer: [0; max_list_size], size: 0 } }
+pub type CommandList { buffer: [u8; max_list_size], size: Size } where size <= max_list_size
+  claim is_well_formed(@buffer[..@size])
+
+pub fn CommandList.new() -> CommandList {
+  claim result.bytes().is_empty()
+
+  CommandList { buffer: [0; max_list_size], size: 0 }
+}
 
 // Adds a command, whose values are those that `source` has in the cells that it writes.
 internal fn CommandList.add(edit self, kind: Kind, address: Address, count: u8, source: Memory) {
+  spec before = (old self).bytes()
+
+  proved require count >= 1, address + (count - 1) * kind.stride < memory_size
+  proved require before.size + 4 * count <= max_list_size
+  claim @bytes().size <= before.size + 4 * count
+  claim every costs: Costs {
+    cycles_to_run(@bytes(), costs)
+      == cycles_to_run(before, costs) + price(costs.of_kind(kind), count)
+  }
+
+  claim every cell: Address {
+    value_written(@bytes(), cell)
+      == if is_in_burst(cell, address, kind.stride, count) {
+        source[if kind.is_fill { address } else { cell }]
+      } else {
+        value_written(before, cell)
+      }
+  }
+
   start = @size + header_size
   values = value_count(kind, count)
   @buffer[@size] = u8(Int(kind) * 16 + address / 256)
   @buffer[@size + 1] = u8(address % 256)
   @buffer[@size + 2] = count
-  for i in 0..values { @buffer[start + i] = source[address + i * kind.stride] }
+  for i in 0..values {
+    invariant @buffer[..@size] == before
+    invariant @buffer[@size] == Int(kind) * 16 + address / 256
+    invariant @buffer[@size + 1] == address % 256 and @buffer[@size + 2] == count
+    invariant every j in 0..i { @buffer[start + j] == source[address + j * kind.stride] }
+
+    @buffer[start + i] = source[address + i * kind.stride]
+  }
+
+  spec command = @buffer[@size..start + values]
+  prove @buffer[..start + values] == before + command
+  prove is_well_formed(command)
+  proof lists_join(before, command)
+  prove every costs: Costs {
+    cycles_to_run(command, costs) == price(costs.of_kind(kind), count)
+  } by {
+    cases kind
+  }
+
+  prove every cell: Address {
+    value_written(command, cell)
+      == if is_in_burst(cell, address, kind.stride, count) {
+        source[if kind.is_fill { address } else { cell }]
+      } else {
+        none
+      }
+  } by {
+    cases kind
+  }
+
   @size = start + values
 }
 
@@ -68,9 +138,34 @@ pub fn CommandList.bytes(self) -> [u8] { @buffer[..@size] }
 pub fn CommandList.iter(self) -> CommandReader { CommandReader { rest: @bytes() } }
 
 pub type CommandReader { rest: [u8] }
+  claim is_well_formed(@rest)
 
 pub CommandReader is Iterator {
   fn next(edit self) -> Command? {
+    spec before = old @rest
+
+    claim (result is none) == before.is_empty()
+    claim if result is none { @rest == before }
+    claim if result is some(command) {
+      @rest.size < before.size
+        and command.values.size == value_count(command.kind, command.count)
+        and command.address + (command.count - 1) * command.kind.stride < memory_size
+    }
+
+    claim if result is some(command) {
+      every costs: Costs {
+        cycles_to_run(before, costs)
+          == price(costs.of_kind(command.kind), command.count) + cycles_to_run(@rest, costs)
+      }
+    }
+
+    claim if result is some(command) {
+      every cell: Address {
+        value_written(before, cell)
+          == (value_written(@rest, cell) else command.value_among_first(command.count, cell))
+      }
+    }
+
     bytes = @rest
     if bytes.is_empty() { return none }
 
@@ -90,6 +185,8 @@ pub fn CommandList.cycles(self, costs: Costs) -> Int {
   var total = 0, reader = @iter()
   while reader.next() is some(command) {
     invariant total + cycles_to_run(reader.rest, costs) == cycles_to_run(@bytes(), costs)
+    invariant 0 <= total <= (@size - reader.rest.size) << 24
+    decreases reader.rest.size
 
     cost = costs.of_kind(command.kind)
     total += Int(cost.setup) + Int(cost.per_cell) * command.count
@@ -98,26 +195,27 @@ pub fn CommandList.cycles(self, costs: Costs) -> Int {
   total
 }
 
-// What the console charges for a list's bytes. The claims about the budget rest on this, so it
-// shares no code with the reader.
-pub spec fn cycles_to_run(bytes: [u8], costs: Costs) -> Int {
-  if bytes.size < 3 { return 0 }
-
-  count = Int(bytes[2])
-  (cost, size) = match bytes[0] / 16 {
-    0 => (costs.horizontal_run, 3 + count)
-    1 => (costs.horizontal_fill, 4)
-    2 => (costs.vertical_run, 3 + count)
-    else => (costs.vertical_fill, 4)
-  }
-
-  cost.setup + cost.per_cell * count + cycles_to_run(bytes[min(size, bytes.size)..], costs)
-}
-
 // Runs the list, as the console would.
 pub fn CommandList.apply(self, edit memory: Memory) {
-  for command in @iter() {
+  claim every cell: Address {
+    memory[cell] == (value_written(@bytes(), cell) else old memory[cell])
+  }
+
+  var reader = @iter()
+  while reader.next() is some(command) {
+    invariant every cell: Address {
+      (value_written(reader.rest, cell) else memory[cell])
+        == (value_written(@bytes(), cell) else old memory[cell])
+    }
+
+    decreases reader.rest.size
+
+    spec before = memory
     for i in 0..Int(command.count) {
+      invariant every cell: Address {
+        memory[cell] == (command.value_among_first(i, cell) else before[cell])
+      }
+
       value = command.values[if command.kind.is_fill { 0 } else { i }]
       memory[command.address + i * command.kind.stride] = value
     }
