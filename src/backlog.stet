@@ -1,5 +1,6 @@
 // The groups of writes that are waiting, in the order that they'll be sent.
 
+import ./bitmap { Walk }
 import ./commands { capacity }
 import ./patch { Patch }
 import ./video { Address, Write }
@@ -37,7 +38,7 @@ pub fn Backlog.boundary_between(self, low: Size, high: Size) -> Size? {
 
 // What the first `count` entries would change.
 pub fn Backlog.first_changes(self, count: Size) -> Patch {
-  var changes = Patch.of([])
+  var changes = Patch.new()
   for entry in @entries[..count] { changes.put(entry.write()) }
   changes
 }
@@ -113,11 +114,16 @@ fn Backlog.insert(edit self, start: Size, group: Patch) {
   @entries.copy_items(start, start + group.size, @size - start)
   @size += group.size
 
-  var at = start
-  group.each(write => {
-    @entries[at] = Entry { address: write.address, value: write.value, starts_group: at == start }
+  var at = start, cells = Walk.new(group.by_row)
+  while cells.next() is some(cell) {
+    @entries[at] = Entry {
+      address: u16(cell),
+      value: group.values[cell],
+      starts_group: at == start,
+    }
+
     at += 1
-  })
+  }
 }
 
 // Whether this is an earlier backlog without some whole groups from its front.

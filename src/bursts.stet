@@ -1,7 +1,8 @@
 // Joins a patch's cells into cheap commands.
 
+import ./bitmap { Bitmap, Walk, transposed }
 import ./commands { CommandList, Cost, Costs, Kind, capacity }
-import ./patch { Bitmap, Patch, each_bit_backward }
+import ./patch { Patch }
 import ./video { Address, Memory, columns }
 
 // A line is a row or a column. The steps are the distances between lines, and between their cells.
@@ -40,13 +41,14 @@ pub fn encode(patch: Patch, costs: Costs) -> CommandList {
 
 // Gives each cell to the axis on which its unbroken line of cells is longer.
 fn along_longer_lines(patch: Patch) -> Layout {
-  var layout = Layout { horizontal: patch.by_row }
-  each_bit_backward(patch.by_row, (row, column) => {
+  var layout = Layout { horizontal: patch.by_row }, cells = Walk.new(patch.by_row)
+  while cells.next() is some(cell) {
+    (row, column) = (cell / columns, cell % columns)
     if ones_around(patch.by_column[column], row) > ones_around(patch.by_row[row], column) {
-      layout.horizontal[row] ^= u32(1) << column
-      layout.vertical[column] |= u32(1) << row
+      bitmap.remove(edit layout.horizontal, cell)
+      bitmap.add(edit layout.vertical, transposed(cell))
     }
-  })
+  }
 
   layout
 }
@@ -82,8 +84,9 @@ inline fn split(axis: Axis, cells: Bitmap, values: Memory, costs: Costs, note: f
   run_cost = costs.of_kind(axis.run)
   fill_cost = costs.of_kind(axis.fill)
   var best = 0, run = Opening {}, fill = Opening {}, following = -1
-  each_bit_backward(cells, (line, cell) => {
-    address = line * axis.line_step + cell * axis.cell_step
+  var walk = Walk.new(cells)
+  while walk.next() is some(position) {
+    address = position / 32 * axis.line_step + position % 32 * axis.cell_step
     is_adjacent = address + axis.cell_step == following
     run = run.with_cell_before(run_cost, is_adjacent, best)
     fill =
@@ -98,7 +101,7 @@ inline fn split(axis: Axis, cells: Bitmap, values: Memory, costs: Costs, note: f
     }
 
     note(Burst { kind, address: u16(address), count: u8(count) })
-  })
+  }
 
   best
 }

@@ -1,54 +1,87 @@
 // Scratch space that turns a sequence of writes into the cells that they change, each with its
 // last value. A patch lives on the stack during one call, and is no part of a queue's state.
 
-import ./video { Address, Memory, Write, columns, memory_size }
+must not panic
 
-// A set of cells, with a word for each row and a bit for each column, or the other way around.
-pub type Bitmap = [u32; 32]
+import ./bitmap { Bitmap, bitmap_size, count, holds, transposed }
+import ./video { Address, Memory, Write, last_value, memory_size }
 
 // Both bitmaps hold the same cells, so that they can be walked along either axis with no sorting.
 pub type Patch {
-  pub readonly values: Memory = [0; memory_size],
-  pub readonly by_row: Bitmap = [0; 32],
-  pub readonly by_column: Bitmap = [0; 32],
-  pub readonly size: Size = 0,
+  pub readonly values: Memory,
+  pub readonly by_row: Bitmap,
+  pub readonly by_column: Bitmap,
+  pub readonly size: Size,
+}
+  claim @size == count(@by_row) and @size == count(@by_column)
+  claim every cell in 0..bitmap_size { holds(@by_column, transposed(cell)) == holds(@by_row, cell) }
+  claim every cell in memory_size..bitmap_size { not holds(@by_row, cell) }
+  claim every cell in 0..memory_size { holds(@by_row, cell) or @values[cell] == 0 }
+
+// The value that the patch gives a cell, if it has that cell.
+pub spec fn Patch.get(self, cell: Address) -> u8? {
+  if holds(@by_row, cell) { @values[cell] } else { none }
+}
+
+pub fn Patch.new() -> Patch {
+  claim result.size == 0 and every cell: Address { result.get(cell) is none }
+
+  Patch { values: [0; memory_size], by_row: bitmap.empty(), by_column: bitmap.empty(), size: 0 }
 }
 
 pub fn Patch.of(writes: [Write]) -> Patch {
-  var patch = Patch {}
-  for write in writes { patch.put(write) }
+  claim every cell: Address { result.get(cell) == last_value(writes, cell) }
+  claim min(1, writes.size) <= result.size <= writes.size
+
+  var patch = Patch.new()
+  for done, write in writes {
+    invariant every cell: Address { patch.get(cell) == last_value(writes[..done], cell) }
+    invariant min(1, done) <= patch.size <= done
+
+    patch.put(write)
+  }
+
   patch
 }
 
 pub fn Patch.has(self, address: Address) -> Bool {
-  ((@by_row[address / columns] >> (address % columns)) & 1) == 1
+  claim result == (@get(address) is not none)
+
+  bitmap.has(@by_row, address)
 }
 
 pub fn Patch.put(edit self, write: Write) {
-  row = write.address / columns
-  column = write.address % columns
+  claim every cell: Address {
+    @get(cell) == if cell == write.address { write.value } else { (old self).get(cell) }
+  }
+
+  claim @size == old @size + Int((old self).get(write.address) is none) and @size > 0
+
+  proof bitmap.counts_its_cells(@by_row, write.address, bitmap_size)
   @size += Int(not @has(write.address))
   @values[write.address] = write.value
-  @by_row[row] |= u32(1) << column
-  @by_column[column] |= u32(1) << row
+  bitmap.add(edit @by_row, write.address)
+  bitmap.add(edit @by_column, transposed(write.address))
 }
 
-// Visits each cell once, with its last value.
-pub fn Patch.each(self, visit: fn(Write)) {
-  each_bit_backward(@by_row, (row, column) => {
-    address = u16(row * columns + column)
-    visit(Write { address, value: @values[address] })
-  })
-}
+// A patch doesn't depend on the order of its writes, so a group costs the same when it's sent as
+// it did when it was accepted.
+pub proof fn same_changes_are_equal(a: Patch, b: Patch) {
+  require every cell: Address { a.get(cell) == b.get(cell) }
+  claim a == b
 
-// Visits each bit that's set, from the last word's highest to the first word's lowest.
-pub fn each_bit_backward(bitmap: Bitmap, visit: fn(Int, Int)) {
-  for line, word in reverse bitmap {
-    var rest = word
-    while rest != 0 {
-      bit = rest.bit_width() - 1
-      rest -= u32(1) << bit
-      visit(line, bit)
-    }
+  prove every cell in 0..memory_size {
+    a.values[cell] == b.values[cell] and holds(a.by_row, cell) == holds(b.by_row, cell)
+  } by {
+    prove a.get(u16(cell)) == b.get(u16(cell))
   }
+
+  prove every position in 0..bitmap_size {
+    holds(a.by_column, position) == holds(b.by_column, position)
+  } by {
+    prove transposed(transposed(position)) == position
+  }
+
+  bitmap.same_cells_are_equal(a.by_row, b.by_row)
+  bitmap.same_cells_are_equal(a.by_column, b.by_column)
 }

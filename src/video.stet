@@ -24,3 +24,9 @@ pub fn Write.tile(column: Column, row: Row, tile: u8) -> Write {
 pub fn Write.color(slot: PaletteSlot, color: u8) -> Write {
   Write { address: u16(palette_start + slot), value: color }
 }
+
+// What making some writes in order leaves in a cell, or none if they don't write it.
+pub spec fn last_value(writes: [Write], cell: Address) -> u8? {
+  last = writes.last() else return none
+  if last.address == cell { last.value } else { last_value(writes[..writes.size - 1], cell) }
+}
