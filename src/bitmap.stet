@@ -70,6 +70,9 @@ pub type Walk { pub readonly cells: Bitmap, pub readonly end: ProofOnly<Int>, li
     has_bit32(@rest, bit) == (has_bit32(@cells[@line], bit) and 32 * @line + bit < @end)
   }
 
+// The number of cells that are still to come.
+pub spec fn Walk.left(self) -> Int { count_below(@cells, @end) }
+
 pub fn Walk.new(cells: Bitmap) -> Walk {
   claim result.cells == cells and result.end == bitmap_size
 
@@ -81,7 +84,7 @@ pub inline fn Walk.next(edit self) -> Position? {
   claim if result is some(position) { position == @end < old @end and holds(@cells, position) }
   claim if result is none { @end == 0 }
   claim every skipped in @end..old @end { skipped == result or not holds(@cells, skipped) }
-  claim count_below(@cells, @end) == count_below(@cells, old @end) - Int(result is not none)
+  claim @left() == (old self).left() - Int(result is not none)
 
   while @rest == 0 {
     invariant @cells == old @cells and 32 * @line <= @end <= 32 * @line + 32 and @end <= old @end

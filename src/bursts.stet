@@ -1,18 +1,28 @@
 // Joins a patch's cells into cheap commands.
 
-import ./bitmap { Bitmap, Walk, transposed }
-import ./commands { CommandList, Cost, Costs, Kind, capacity }
-import ./patch { Patch }
-import ./video { Address, Memory, columns }
+must not panic
 
-// A line is a row or a column. The steps are the distances between lines, and between their cells.
-table Axis   | line_step: Int | cell_step: Int | run: Kind       | fill: Kind {
-  horizontal | columns        | 1              | :horizontal_run | :horizontal_fill
-  vertical   | 1              | columns        | :vertical_run   | :vertical_fill
+part proofs/bursts
+
+import ./bitmap { Bitmap, Position, Walk, bitmap_size, count, holds, transposed }
+import ./commands { CommandList, Cost, Costs, Kind, capacity }
+import ./console { cycles_to_run, is_in_burst, price, value_written }
+import ./patch { Patch }
+import ./video { Address, Memory, columns, memory_size }
+
+// The step is the distance between the addresses of two neighbors.
+table Axis   | step: Int | run: Kind       | fill: Kind {
+  horizontal | 1         | :horizontal_run | :horizontal_fill
+  vertical   | columns   | :vertical_run   | :vertical_fill
+}
+
+// Turns a position in this axis's bitmap into an address, and also the other way around.
+fn Axis.convert(self, position: Position) -> Position {
+  if self is :horizontal { position } else { transposed(position) }
 }
 
 // A choice of axis for each cell. The horizontal ones are by row, and the vertical ones by column.
-data Layout { horizontal: Bitmap = [0; 32], vertical: Bitmap = [0; 32] }
+data Layout { horizontal: Bitmap, vertical: Bitmap }
 
 // A command without its values.
 data Burst { kind: Kind = :horizontal_run, address: Address = 0, count: u8 = 0 }
@@ -21,28 +31,52 @@ data Burst { kind: Kind = :horizontal_run, address: Address = 0, count: u8 = 0 }
 // of three layouts, so some other choice of axes may be cheaper still.
 pub fn encode(patch: Patch, costs: Costs) -> CommandList {
   require patch.size <= capacity
+  claim every cell: Address { value_written(result.bytes(), cell) == patch.get(cell) }
+  claim result.bytes().size <= 4 * patch.size
+
+  // Joining is never worse than a command for each cell.
+  claim cycles_to_run(result.bytes(), costs) <= patch.size * price(costs.horizontal_run, 1)
 
   layouts = [
-    Layout { horizontal: patch.by_row },
-    Layout { vertical: patch.by_column },
+    Layout { horizontal: patch.by_row, vertical: bitmap.empty() },
+    Layout { horizontal: bitmap.empty(), vertical: patch.by_column },
     along_longer_lines(patch),
   ]
+  prove layouts[0].divides(patch) and layouts[1].divides(patch) and layouts[2].divides(patch)
   var cheapest = 0, least = Int.max_value()
   for index, layout in layouts {
+    invariant 0 <= cheapest < 3
+    invariant if index == 0 {
+      least == Int.max_value()
+    } else {
+      least == layouts[cheapest].cycles(patch.values, costs)
+    }
+
+    invariant if index > 0 { least <= patch.size * price(costs.horizontal_run, 1) }
+
     cycles = layout.cycles(patch.values, costs)
     if cycles < least { (cheapest, least) = (index, cycles) }
   }
 
+  chosen = layouts[cheapest]
+  prove chosen.divides(patch)
   var list = CommandList.new()
-  add_bursts(edit list, :horizontal, layouts[cheapest].horizontal, patch.values, costs)
-  add_bursts(edit list, :vertical, layouts[cheapest].vertical, patch.values, costs)
+  add_bursts(edit list, split(:horizontal, chosen.horizontal, patch.values, costs), patch.values)
+  add_bursts(edit list, split(:vertical, chosen.vertical, patch.values, costs), patch.values)
   list
 }
 
 // Gives each cell to the axis on which its unbroken line of cells is longer.
 fn along_longer_lines(patch: Patch) -> Layout {
-  var layout = Layout { horizontal: patch.by_row }, cells = Walk.new(patch.by_row)
-  while cells.next() is some(cell) {
+  claim result.divides(patch)
+
+  var layout = Layout { horizontal: patch.by_row, vertical: bitmap.empty() }
+  var walk = Walk.new(patch.by_row)
+  while walk.next() is some(cell) {
+    invariant walk.cells == patch.by_row and layout.divides(patch)
+    invariant every other in 0..walk.end { not holds(layout.vertical, transposed(other)) }
+    decreases walk.left()
+
     (row, column) = (cell / columns, cell % columns)
     if ones_around(patch.by_column[column], row) > ones_around(patch.by_row[row], column) {
       bitmap.remove(edit layout.horizontal, cell)
@@ -55,55 +89,133 @@ fn along_longer_lines(patch: Patch) -> Layout {
 
 // The length of the unbroken line of ones that a set bit is in.
 fn ones_around(word: u32, bit: Int) -> Int {
+  require 0 <= bit < 32
+
   (~(word >> bit)).trailing_zeros() + (~(word <<% (31 - bit))).leading_zeros() - 1
 }
 
 fn Layout.cycles(self, values: Memory, costs: Costs) -> Int {
-  split(:horizontal, @horizontal, values, costs, _ => {})
-    + split(:vertical, @vertical, values, costs, _ => {})
+  proved require can_split(:horizontal, @horizontal), can_split(:vertical, @vertical)
+
+  split(:horizontal, @horizontal, values, costs).cycles
+    + split(:vertical, @vertical, values, costs).cycles
 }
 
-fn add_bursts(edit list: CommandList, axis: Axis, cells: Bitmap, values: Memory, costs: Costs) {
-  var bursts = [Burst {}; capacity], left = 0
-  _ = split(axis, cells, values, costs, burst => {
-    bursts[left] = burst
-    left += 1
-  })
+// A stack with the best burst to start at each cell. The first cell's is on top, and taking a burst
+// skips those of the cells that it covers.
+data Split { bursts: [Burst; capacity] = [Burst {}; capacity], size: Size = 0, cycles: Int = 0 }
+  where size <= capacity
 
-  // The first cell's burst is on top. Taking a burst skips those of the cells that it covers.
+fn add_bursts(edit list: CommandList, plan: Split, values: Memory) {
+  spec before = (old list).bytes()
+  spec stack = plan.bursts[..plan.size]
+
+  proved require is_sound(stack, values), before.size + 4 * plan.size <= 4 * capacity
+  claim list.bytes().size <= before.size + 4 * plan.size
+  claim every costs: Costs {
+    cycles_to_run(list.bytes(), costs) == cycles_to_run(before, costs) + total_price(stack, costs)
+  }
+
+  claim every cell: Address {
+    value_written(list.bytes(), cell)
+      == if covers(stack, cell) { values[cell] } else { value_written(before, cell) }
+  }
+
+  var left = plan.size
   while left > 0 {
-    burst = bursts[left - 1]
+    invariant left <= plan.size and is_sound(plan.bursts[..left], values)
+    invariant list.bytes().size + 4 * left <= before.size + 4 * plan.size
+    invariant every costs: Costs {
+      cycles_to_run(list.bytes(), costs) + total_price(plan.bursts[..left], costs)
+        == cycles_to_run(before, costs) + total_price(stack, costs)
+    }
+
+    invariant every cell: Address {
+      (if covers(plan.bursts[..left], cell) {
+        values[cell]
+      } else {
+        value_written(list.bytes(), cell)
+      }) == if covers(stack, cell) { values[cell] } else { value_written(before, cell) }
+    }
+
+    decreases left
+
+    burst = plan.bursts[left - 1]
+    prove below(plan.bursts[..left], burst.count) == plan.bursts[..left - burst.count]
     list.add(burst.kind, burst.address, burst.count, values)
     left -= burst.count
   }
 }
 
-// Finds the cheapest way to split cells into runs and fills along one axis, and returns its cycles.
-// It works back from the last cell, and gives `note` the best burst to start at each.
-inline fn split(axis: Axis, cells: Bitmap, values: Memory, costs: Costs, note: fn(Burst)) -> Int {
+// Finds the cheapest way to split cells into runs and fills along one axis. It works back from the
+// last cell.
+inline fn split(axis: Axis, cells: Bitmap, values: Memory, costs: Costs) -> Split {
+  proved require can_split(axis, cells)
+  claim result.size == count(cells) and is_sound(result.bursts[..result.size], values)
+  claim every cell: Address {
+    covers(result.bursts[..result.size], cell) == holds(cells, axis.convert(cell))
+  }
+
+  claim result.cycles == total_price(result.bursts[..result.size], costs)
+  claim 0 <= result.cycles <= result.size << 17
+  claim result.cycles <= result.size * price(costs.of_kind(axis.run), 1)
+
   run_cost = costs.of_kind(axis.run)
   fill_cost = costs.of_kind(axis.fill)
-  var best = 0, run = Opening {}, fill = Opening {}, following = -1
+  var plan = Split {}, run = Opening {}, fill = Opening {}, following = -1
   var walk = Walk.new(cells)
   while walk.next() is some(position) {
-    address = position / 32 * axis.line_step + position % 32 * axis.cell_step
-    is_adjacent = address + axis.cell_step == following
-    run = run.with_cell_before(run_cost, is_adjacent, best)
-    fill =
-      fill.with_cell_before(fill_cost, is_adjacent and values[address] == values[following], best)
-    best = min(run.cycles, fill.cycles)
-    following = address
+    spec stack = plan.bursts[..plan.size]
 
-    (kind, count) = if fill.cycles == best {
+    invariant walk.cells == cells and plan.size + walk.left() == count(cells)
+    invariant is_sound(stack, values) and plan.cycles == total_price(stack, costs)
+    invariant every cell: Address {
+      covers(stack, cell) == (holds(cells, axis.convert(cell)) and axis.convert(cell) >= walk.end)
+    }
+
+    invariant (following == -1) == (plan.size == 0) and -1 <= following < memory_size
+    invariant run.opens(axis.run, following, stack, values, costs)
+    invariant fill.opens(axis.fill, following, stack, values, costs)
+    invariant 0 <= plan.cycles <= plan.size << 17 and 0 <= run.cycles and 0 <= fill.cycles
+    invariant 0 <= run.count <= plan.size and 0 <= fill.count <= plan.size
+    invariant plan.cycles <= plan.size * price(run_cost, 1)
+    decreases walk.left()
+
+    address = axis.convert(position)
+    prove axis.convert(address) == position and address < memory_size
+    is_adjacent = address + axis.step == following
+    is_same = is_adjacent and values[address] == values[following]
+    spec later = plan.bursts[..plan.size]
+    spec (old_run, old_fill) = (run, fill)
+    run = run.with_cell_before(run_cost, is_adjacent, plan.cycles)
+    fill = fill.with_cell_before(fill_cost, is_same, plan.cycles)
+
+    plan.cycles = min(run.cycles, fill.cycles)
+    (kind, length) = if fill.cycles == plan.cycles {
       (axis.fill, fill.count)
     } else {
       (axis.run, run.count)
     }
 
-    note(Burst { kind, address: u16(address), count: u8(count) })
+    burst = Burst { kind, address: u16(address), count: u8(length) }
+    proof {
+      opening_grows(old_run, run, axis.run, is_adjacent, address, following, later, values, costs)
+      opening_grows(old_fill, fill, axis.fill, is_same, address, following, later, values, costs)
+      burst_is_pushed(if kind.is_fill { fill } else { run }, burst, later, values, costs)
+    }
+
+    plan.bursts[plan.size] = burst
+    plan.size += 1
+    prove plan.bursts[..plan.size] == later + [burst]
+    proof {
+      opening_is_kept(run, axis.run, burst, later, values, costs)
+      opening_is_kept(fill, axis.fill, burst, later, values, costs)
+    }
+
+    following = address
   }
 
-  best
+  plan
 }
 
 // The cheapest way to write the cells from some point on, if it has to open with a burst of a given
@@ -113,6 +225,8 @@ data Opening { cycles: Int = 0, count: Int = 0 }
 // A new first cell either joins the opening burst, or gets its own in front of the best way to
 // write the rest.
 fn Opening.with_cell_before(self, cost: Cost, can_join: Bool, best_rest: Int) -> Opening {
+  proved require 0 <= best_rest <= capacity << 17, @count <= capacity
+
   alone = best_rest + cost.setup
   if can_join and @cycles <= alone {
     Opening { cycles: @cycles + cost.per_cell, count: @count + 1 }

@@ -1,0 +1,183 @@
+// Why the encoder's commands write exactly a patch's cells, at the price that it worked out.
+
+part of bursts
+
+// Whether each of a patch's cells is on one axis of the layout, and no other cell is on either.
+spec fn Layout.divides(self, patch: Patch) -> Bool {
+  count(@horizontal) + count(@vertical) == patch.size and every cell in 0..bitmap_size {
+    Int(holds(@horizontal, cell)) + Int(holds(@vertical, transposed(cell)))
+      == Int(holds(patch.by_row, cell))
+  }
+}
+
+spec fn can_split(axis: Axis, cells: Bitmap) -> Bool {
+  count(cells) <= capacity
+    and every cell in memory_size..bitmap_size { not holds(cells, axis.convert(cell)) }
+}
+
+// What's left of a stack of bursts after one of this length is taken.
+spec fn below(stack: [Burst], length: Int) -> [Burst] {
+  stack[..max(stack.size - max(length, 1), 0)]
+}
+
+// Whether a burst stays in video memory, and only fills cells that have the same value.
+spec fn is_sound_burst(kind: Kind, address: Int, length: Int, values: Memory) -> Bool {
+  length >= 1
+    and 0 <= address < memory_size
+    and address + (length - 1) * kind.stride < memory_size
+    and every cell: Address {
+      if kind.is_fill and is_in_burst(cell, address, kind.stride, length) {
+        values[cell] == values[address]
+      }
+    }
+}
+
+// These three are about the bursts that are taken from a stack, and not those that are skipped.
+spec fn is_sound(stack: [Burst], values: Memory) -> Bool {
+  decreases stack.size
+
+  top = stack.last() else return true
+  top.count <= stack.size
+    and is_sound_burst(top.kind, top.address, top.count, values)
+    and is_sound(below(stack, top.count), values)
+}
+
+spec fn covers(stack: [Burst], cell: Address) -> Bool {
+  decreases stack.size
+
+  top = stack.last() else return false
+  is_in_burst(cell, top.address, top.kind.stride, top.count)
+    or covers(below(stack, top.count), cell)
+}
+
+spec fn total_price(stack: [Burst], costs: Costs) -> Int {
+  decreases stack.size
+
+  top = stack.last() else return 0
+  price(costs.of_kind(top.kind), top.count) + total_price(below(stack, top.count), costs)
+}
+
+// Whether the opening's burst is sound, and its cycles are those of that burst and then `rest`.
+spec fn Opening.leads(
+  self,
+  kind: Kind,
+  address: Int,
+  rest: [Burst],
+  values: Memory,
+  costs: Costs,
+) -> Bool {
+  is_sound_burst(kind, address, @count, values)
+    and is_sound(rest, values)
+    and @cycles == price(costs.of_kind(kind), @count) + total_price(rest, costs)
+}
+
+// Whether the opening is another way to write a stack's cells.
+spec fn Opening.opens(
+  self,
+  kind: Kind,
+  address: Int,
+  stack: [Burst],
+  values: Memory,
+  costs: Costs,
+) -> Bool {
+  opaque
+
+  rest = below(stack, @count)
+  stack.size == 0
+    or (@count <= stack.size
+      and @leads(kind, address, rest, values, costs)
+      and every cell: Address {
+        covers(stack, cell)
+          == (is_in_burst(cell, address, kind.stride, @count) or covers(rest, cell))
+      })
+}
+
+// Whether the opening is a way to write a new cell at `address`, and a stack's cells.
+spec fn Opening.extends(
+  self,
+  kind: Kind,
+  address: Int,
+  stack: [Burst],
+  values: Memory,
+  costs: Costs,
+) -> Bool {
+  opaque
+
+  if not 1 <= @count <= stack.size + 1 { return false }
+  rest = stack[..stack.size + 1 - @count]
+  @leads(kind, address, rest, values, costs) and every cell: Address {
+    (cell == address or covers(stack, cell))
+      == (is_in_burst(cell, address, kind.stride, @count) or covers(rest, cell))
+  }
+}
+
+proof fn opening_grows(
+  before: Opening,
+  after: Opening,
+  kind: Kind,
+  can_join: Bool,
+  address: Int,
+  following: Int,
+  stack: [Burst],
+  values: Memory,
+  costs: Costs,
+) {
+  spec cost = costs.of_kind(kind)
+
+  require 0 <= address < memory_size, is_sound(stack, values)
+  require before.opens(kind, following, stack, values, costs)
+  require if can_join {
+    stack.size > 0 and following == address + kind.stride and following < memory_size
+  }
+
+  require if can_join and kind.is_fill { values[address] == values[following] }
+  require (after.count == 1 and after.cycles == total_price(stack, costs) + price(cost, 1))
+    or (can_join
+      and after.count == before.count + 1
+      and after.cycles == before.cycles + cost.per_cell)
+
+  claim after.extends(kind, address, stack, values, costs)
+
+  unfold before.opens(kind, following, stack, values, costs)
+  unfold after.extends(kind, address, stack, values, costs)
+  cases kind
+}
+
+proof fn burst_is_pushed(
+  opening: Opening,
+  burst: Burst,
+  stack: [Burst],
+  values: Memory,
+  costs: Costs,
+) {
+  require opening.count == burst.count
+  require opening.extends(burst.kind, burst.address, stack, values, costs)
+  claim is_sound(stack + [burst], values)
+  claim total_price(stack + [burst], costs) == opening.cycles
+  claim every cell: Address {
+    covers(stack + [burst], cell) == (cell == burst.address or covers(stack, cell))
+  }
+
+  unfold opening.extends(burst.kind, burst.address, stack, values, costs)
+  prove below(stack + [burst], burst.count) == stack[..stack.size + 1 - burst.count]
+}
+
+proof fn opening_is_kept(
+  opening: Opening,
+  kind: Kind,
+  burst: Burst,
+  stack: [Burst],
+  values: Memory,
+  costs: Costs,
+) {
+  require opening.extends(kind, burst.address, stack, values, costs)
+  require every cell: Address {
+    covers(stack + [burst], cell) == (cell == burst.address or covers(stack, cell))
+  }
+
+  claim opening.opens(kind, burst.address, stack + [burst], values, costs)
+
+  unfold opening.extends(kind, burst.address, stack, values, costs)
+  unfold opening.opens(kind, burst.address, stack + [burst], values, costs)
+  prove below(stack + [burst], opening.count) == stack[..stack.size + 1 - opening.count]
+}
