@@ -7,6 +7,7 @@ import ./src/backlog { Backlog }
 import ./src/bursts
 import ./src/commands
 import ./src/console { cycles_to_run }
+import ./src/limits { fits, why_too_large }
 import ./src/patch { Patch }
 import ./src/trend { Trend }
 import ./src/video
@@ -31,27 +32,8 @@ pub type Command = commands.Command
 pub type CommandList = commands.CommandList
 pub type CommandReader = commands.CommandReader
 pub type Patience = trend.Patience
-
-pub data Options {
-  budget: u32 = 600,  // The cycles in one pause.
-  costs: Costs = Costs {},
-  patience: Patience = 4,  // How many times the backlog has to grow before frames warn of it.
-}
-
-pub type Refusal =
-  | over_capacity(Int)  // The group has this many cells, which is more than a queue holds.
-  | over_budget(Int)    // The group needs this many cycles, which is more than a pause has.
-  | full                // The group will be accepted once enough frames have made room.
-
-Refusal is Shown {
-  fn text(self) -> Text {
-    match self {
-      :over_capacity(cells) => "the group has {cells} cells, and a queue holds only {capacity}"
-      :over_budget(cycles) => "the group needs {cycles} cycles, which is more than the budget"
-      :full => "the queue is full until a frame makes room"
-    }
-  }
-}
+pub type Options = limits.Options
+pub type Refusal = limits.Refusal
 
 // What to send in one pause. The queue has forgotten these writes, so run every frame, in order.
 pub data Frame {
@@ -87,7 +69,7 @@ pub fn Queue.write(edit self, write: Write) fails Refusal {
 
 // Queues writes that have to appear in the same frame. It accepts all of them or none.
 pub fn Queue.write_group(edit self, writes: [Write]) fails Refusal {
-  spec could_fit = (old @options).why_too_large(Patch.of(writes)) is none
+  spec could_fit = fits(Patch.of(writes), old @options)
 
   claim if not could_fit { fails }
   claim if could_fit and (old self).backlog() == 0 { succeeds }
@@ -95,21 +77,11 @@ pub fn Queue.write_group(edit self, writes: [Write]) fails Refusal {
   claim never allocates
 
   group = Patch.of(writes)
-  if @options.why_too_large(group) is some(refusal) { fail refusal }
-  if not @waiting.add(group, merged => @options.why_too_large(merged) is none) {
+  if why_too_large(group, @options) is some(refusal) { fail refusal }
+  if not @waiting.add(group, @options) {
     @growth.record_overflow()
     fail :full
   }
-}
-
-fn Options.why_too_large(self, group: Patch) -> Refusal? {
-  claim (result is none)
-    == (group.size <= capacity
-      and cycles_to_run(bursts.encode(group, @costs).bytes(), @costs) <= @budget)
-
-  if group.size > capacity { return :over_capacity(group.size) }
-  cycles = bursts.encode(group, @costs).cycles(@costs)
-  if cycles > @budget { :over_budget(cycles) } else { none }
 }
 
 // Removes and returns what to send in the next pause. That's everything if it fits, and otherwise

@@ -2,6 +2,7 @@
 
 import ./bitmap { Walk }
 import ./commands { capacity }
+import ./limits { Options, why_too_large }
 import ./patch { Patch }
 import ./video { Address, Write }
 
@@ -49,7 +50,7 @@ pub fn Backlog.first_changes(self, count: Size) -> Patch {
 // it. So the new group moves toward the front, and absorbs each group that it shares a cell with,
 // until one would make it too large. It takes the place of the last that it absorbed. If it stayed
 // at the back, a cell that's rewritten in every frame might never be sent.
-pub fn Backlog.add(edit self, take group: Patch, fits: fn(Patch) -> Bool) -> Bool {
+pub fn Backlog.add(edit self, take group: Patch, options: Options) -> Bool {
   claim result or identical(self, old self)
   claim if old @size == 0 and (old group).size <= capacity { result }
 
@@ -67,7 +68,7 @@ pub fn Backlog.add(edit self, take group: Patch, fits: fn(Patch) -> Bool) -> Boo
         if not group.has(entry.address) { merged.put(entry.write()) }
       }
 
-      if not fits(merged) { break }
+      if why_too_large(merged, options) is not none { break }
       group = merged
     }
 

@@ -33,6 +33,8 @@ pub fn encode(patch: Patch, costs: Costs) -> CommandList {
   require patch.size <= capacity
   claim every cell: Address { value_written(result.bytes(), cell) == patch.get(cell) }
   claim result.bytes().size <= 4 * patch.size
+  claim never panics
+  claim terminates
 
   // Joining is never worse than a command for each cell.
   claim cycles_to_run(result.bytes(), costs) <= patch.size * price(costs.horizontal_run, 1)

@@ -1,0 +1,62 @@
+// A queue's options, and which groups are too large for them.
+
+must not panic
+
+import ./bursts
+import ./commands { Costs, capacity }
+import ./console { cycles_to_run }
+import ./patch { Patch }
+import ./trend { Patience }
+
+pub data Options {
+  budget: u32 = 600,  // The cycles in one pause.
+  costs: Costs = Costs {},
+  patience: Patience = 4,  // How many times the backlog has to grow before frames warn of it.
+}
+
+pub type Refusal =
+  | over_capacity(Int)  // The group has this many cells, which is more than a queue holds.
+  | over_budget(Int)    // The group needs this many cycles, which is more than a pause has.
+  | full                // The group will be accepted once enough frames have made room.
+
+pub Refusal is Shown {
+  fn text(self) -> Text {
+    match self {
+      :over_capacity(cells) => "the group has {cells} cells, and a queue holds only {capacity}"
+      :over_budget(cycles) => "the group needs {cycles} cycles, which is more than the budget"
+      :full => "the queue is full until a frame makes room"
+    }
+  }
+}
+
+// What the console charges for the commands that are chosen for a group by itself.
+pub spec fn cycles_alone(group: Patch, costs: Costs) -> Int {
+  require group.size <= capacity
+
+  cycles_to_run(bursts.encode(group, costs).bytes(), costs)
+}
+
+// Whether a group could be sent if it had a queue and a pause to itself.
+pub spec fn fits(group: Patch, options: Options) -> Bool {
+  group.size <= capacity and cycles_alone(group, options.costs) <= options.budget
+}
+
+// Whether this is the right way to refuse a group that doesn't fit.
+pub spec fn says_why(refusal: Refusal, group: Patch, options: Options) -> Bool {
+  match refusal {
+    :over_capacity(cells) => cells == group.size and cells > capacity
+    :over_budget(cycles) => group.size <= capacity
+      and cycles == cycles_alone(group, options.costs)
+      and cycles > options.budget
+    :full => false
+  }
+}
+
+pub fn why_too_large(group: Patch, options: Options) -> Refusal? {
+  claim (result is none) == fits(group, options)
+  claim if result is some(refusal) { says_why(refusal, group, options) }
+
+  if group.size > capacity { return :over_capacity(group.size) }
+  cycles = bursts.encode(group, options.costs).cycles(options.costs)
+  if cycles > options.budget { :over_budget(cycles) } else { none }
+}
