@@ -30,14 +30,19 @@ pub Refusal is Shown {
 }
 
 // What the console charges for the commands that are chosen for a group by itself.
-pub spec fn cycles_alone(group: Patch, costs: Costs) -> Int {
+pub fn cycles_alone(group: Patch, costs: Costs) -> Int {
   require group.size <= capacity
+  claim result == cycles_to_run(bursts.encode(group, costs).bytes(), costs)
+  claim never panics
+  claim terminates
 
-  cycles_to_run(bursts.encode(group, costs).bytes(), costs)
+  bursts.encode(group, costs).cycles(costs)
 }
 
 // Whether a group could be sent if it had a queue and a pause to itself.
 pub spec fn fits(group: Patch, options: Options) -> Bool {
+  opaque
+
   group.size <= capacity and cycles_alone(group, options.costs) <= options.budget
 }
 
@@ -57,6 +62,6 @@ pub fn why_too_large(group: Patch, options: Options) -> Refusal? {
   claim if result is some(refusal) { says_why(refusal, group, options) }
 
   if group.size > capacity { return :over_capacity(group.size) }
-  cycles = bursts.encode(group, options.costs).cycles(options.costs)
+  cycles = cycles_alone(group, options.costs)
   if cycles > options.budget { :over_budget(cycles) } else { none }
 }

@@ -85,3 +85,24 @@ pub proof fn same_changes_are_equal(a: Patch, b: Patch) {
   bitmap.same_cells_are_equal(a.by_row, b.by_row)
   bitmap.same_cells_are_equal(a.by_column, b.by_column)
 }
+
+// The cells of both patches, with the newer one's values where they share a cell.
+pub spec fn overlaid(older: Patch, newer: Patch) -> Patch {
+  opaque
+
+  claim every cell: Address { result.get(cell) == (newer.get(cell) else older.get(cell)) }
+
+  var both = newer
+  for address in 0..memory_size {
+    invariant every cell: Address {
+      both.get(cell)
+        == if cell < address { newer.get(cell) else older.get(cell) } else { newer.get(cell) }
+    }
+
+    if both.get(u16(address)) is none and older.get(u16(address)) is some(value) {
+      both.put(Write { address: u16(address), value })
+    }
+  }
+
+  both
+}
