@@ -3,14 +3,17 @@
 
 pub module
 
-import ./src/backlog { Backlog }
+must not panic
+
+import ./src/backlog { Backlog, next_boundary }
 import ./src/bursts
 import ./src/commands
-import ./src/console { cycles_to_run }
-import ./src/limits { fits, why_too_large }
+import ./src/console { cycles_to_run, value_written }
+import ./src/limits { fits, says_why, why_too_large }
+import ./src/line { all_fit, cell_count, combined, final_value, joined }
 import ./src/patch { Patch }
 import ./src/trend { Trend }
-import ./src/video
+import ./src/video { last_value }
 
 pub const columns = video.columns
 pub const tile_rows = video.tile_rows
@@ -45,58 +48,148 @@ pub data Frame {
 
 // A plain value of 520 bytes, with nothing on the heap.
 pub type Queue { pub readonly options: Options, waiting: Backlog, growth: Trend }
+  // No group is ever too large to send, so the queue can't get stuck.
+  claim all_fit(@waiting.groups(), @options)
   claim every pub method { @options == old @options }
 
+// The groups that are waiting, from the front of the line.
+internal spec fn Queue.groups(self) -> [Patch] { @waiting.groups() }
+
+// What draining the queue would leave in a cell, or none if no write to it is waiting.
+pub spec fn Queue.pending(self, cell: Address) -> u8? { final_value(@groups(), cell) }
+
 pub fn Queue.new(options: Options = Options {}) -> Queue {
-  claim result.options == options
+  claim result.options == options and result.backlog() == 0
   claim never allocates
 
   Queue { options, waiting: Backlog.new(), growth: Trend.new() }
 }
 
 // The number of writes that are waiting.
-pub fn Queue.backlog(self) -> Size { @waiting.size }
+pub fn Queue.backlog(self) -> Size {
+  claim result == cell_count(@groups()) and result <= capacity
+
+  @waiting.size
+}
+
+// The line as it would be with a new group, if there were always room.
+internal spec fn Queue.groups_with(self, group: Patch) -> [Patch] {
+  if group.size == 0 { @groups() } else { joined(@groups(), group, @options) }
+}
+
+// A group is accepted if it fits in a pause, and there's room for it once it has merged.
+internal spec fn Queue.accepts(self, group: Patch) -> Bool {
+  fits(group, @options) and cell_count(@groups_with(group)) <= capacity
+}
+
+// Whether this is the right way to refuse a group. A queue is only full if the group's cells
+// wouldn't fit beside those that are waiting, so a drained queue never is.
+spec fn Queue.is_reason(self, refusal: Refusal, group: Patch) -> Bool {
+  if fits(group, @options) {
+    refusal is :full and @backlog() + group.size > capacity
+  } else {
+    says_why(refusal, group, @options)
+  }
+}
 
 // Queues one write, as a group of its own.
 pub fn Queue.write(edit self, write: Write) fails Refusal {
-  claim if fails { identical(@waiting, old @waiting) }
+  spec group = Patch.of([write])
+
+  claim succeeds == (old self).accepts(group)
+  claim if succeeds { @groups() == (old self).groups_with(group) }
+  claim if succeeds {
+    every cell: Address {
+      @pending(cell) == if cell == write.address { write.value } else { (old self).pending(cell) }
+    }
+  }
+
+  claim if fails refusal {
+    (old self).is_reason(refusal, group) and identical(@waiting, old @waiting)
+  }
+
   claim never allocates
 
   run = @options.costs.horizontal_run
+  proof {
+    limits.one_cell_fits(group, @options)
+    line.joining_keeps_order(@groups(), group, @options)
+    if fits(group, @options) { line.joining_keeps_fit(@groups(), group, @options) }
+  }
+
   if Int(run.setup) + run.per_cell <= @options.budget and @waiting.add_lone(write) { return }
   @write_group([write])
 }
 
 // Queues writes that have to appear in the same frame. It accepts all of them or none.
 pub fn Queue.write_group(edit self, writes: [Write]) fails Refusal {
-  spec could_fit = fits(Patch.of(writes), old @options)
+  spec offered = Patch.of(writes)
 
-  claim if not could_fit { fails }
-  claim if could_fit and (old self).backlog() == 0 { succeeds }
-  claim if fails { identical(@waiting, old @waiting) }
+  claim succeeds == (old self).accepts(offered)
+  claim if succeeds { @groups() == (old self).groups_with(offered) }
+  claim if succeeds {
+    every cell: Address {
+      @pending(cell) == (last_value(writes, cell) else (old self).pending(cell))
+    }
+  }
+
+  claim if fails refusal {
+    (old self).is_reason(refusal, offered) and identical(@waiting, old @waiting)
+  }
+
   claim never allocates
 
   group = Patch.of(writes)
   if why_too_large(group, @options) is some(refusal) { fail refusal }
+  if group.size == 0 { return }
+  proof {
+    line.joining_keeps_order(@groups(), group, @options)
+    line.joining_keeps_fit(@groups(), group, @options)
+  }
+
   if not @waiting.add(group, @options) {
     @growth.record_overflow()
     fail :full
   }
 }
 
+// The groups at the front of an earlier line that are no longer waiting.
+internal spec fn Queue.sent_from(self, earlier: [Patch]) -> [Patch] {
+  earlier[..max(earlier.size - @groups().size, 0)]
+}
+
 // Removes and returns what to send in the next pause. That's everything if it fits, and otherwise
 // groups from the front, up to a point where one more wouldn't fit.
 pub fn Queue.next_frame(edit self) -> Frame {
-  spec earlier = old @waiting
+  spec earlier = (old self).groups()
 
   claim result.cycles == cycles_to_run(result.commands.bytes(), @options.costs)
   claim result.cycles <= @options.budget
-  claim @waiting.is_rest_of(earlier)
-  claim if @waiting.size < earlier.size {
-    result.commands
-      == bursts.encode(earlier.first_changes(earlier.size - @waiting.size), @options.costs)
+
+  // It takes whole groups from the front, and always at least one.
+  claim earlier == @sent_from(earlier) + @groups()
+  claim @sent_from(earlier).is_empty() == earlier.is_empty()
+  claim if @groups().first() is some(left_out) {
+    not fits(combined(earlier), @options)
+      and not fits(combined(@sent_from(earlier) + [left_out]), @options)
   }
 
+  // The commands write those groups' cells, and no others.
+  claim if earlier.is_empty() {
+    result.commands.bytes().is_empty()
+  } else {
+    result.commands == bursts.encode(combined(@sent_from(earlier)), @options.costs)
+  }
+
+  claim every cell: Address {
+    value_written(result.commands.bytes(), cell) == final_value(@sent_from(earlier), cell)
+  }
+
+  claim every cell: Address {
+    (old self).pending(cell) == (@pending(cell) else value_written(result.commands.bytes(), cell))
+  }
+
+  claim result.backlog == @backlog() and result.backlog == cell_count(@groups())
   claim if result.backlog == 0 { not result.is_falling_behind }
   claim never allocates
 
@@ -107,9 +200,33 @@ pub fn Queue.next_frame(edit self) -> Frame {
   // or it would have been refused.
   while next is some(count) {
     // The list is only ever replaced by one that fits, however the search goes.
-    invariant cycles <= @options.budget
-    invariant too_many <= @waiting.size
-    invariant if next is some(at) { at <= @waiting.size and @waiting.is_boundary(at) }
+    invariant cycles <= @options.budget and cycles == cycles_to_run(list.bytes(), @options.costs)
+    invariant fitting <= too_many <= @waiting.size
+    invariant @waiting.is_boundary(fitting) and @waiting.is_boundary(too_many)
+    invariant if fitting == 0 {
+      list.bytes().is_empty()
+    } else {
+      list == bursts.encode(@waiting.first_changes(fitting), @options.costs)
+    }
+
+    invariant every cell: Address {
+      value_written(list.bytes(), cell)
+        == final_value(earlier[..@waiting.groups_before(fitting)], cell)
+    }
+
+    invariant if next is some(at) { fitting <= at <= too_many and @waiting.is_boundary(at) }
+    invariant if next is none {
+      every at in fitting + 1..too_many { not @waiting.is_boundary(at) }
+    }
+
+    invariant (next == @waiting.size and fitting == 0)
+      or (next is none and fitting == @waiting.size)
+      or (fitting < too_many
+        and next != fitting
+        and next != too_many
+        and not fits(@waiting.first_changes(too_many), @options)
+        and not fits(@waiting.first_changes(@waiting.size), @options))
+    decreases too_many - fitting + Int(next == @waiting.size) + Int(next is not none)
 
     trial = bursts.encode(@waiting.first_changes(count), @options.costs)
     trial_cycles = trial.cycles(@options.costs)
@@ -122,7 +239,17 @@ pub fn Queue.next_frame(edit self) -> Frame {
     next = @waiting.boundary_between(fitting, too_many)
   }
 
-  @waiting.remove(0, fitting)
+  spec taken = @waiting.groups_before(fitting)
+  proof if fitting < @waiting.size {
+    next_boundary(@waiting, fitting, too_many)
+    prove not fits(combined(earlier[..taken + 1]), @options)
+    line.one_group_combined(earlier[..1])
+  }
+
+  @waiting.remove_front(fitting)
+  proof line.final_value_of_both(earlier[..taken], earlier[taken..])
+  prove earlier[..taken] + earlier[taken..] == earlier and @sent_from(earlier) == earlier[..taken]
+  prove if taken < earlier.size { earlier[..taken] + [earlier[taken]] == earlier[..taken + 1] }
   @growth.record_frame(u8(@waiting.size), @options.patience)
   Frame { commands: list, cycles, backlog: @waiting.size, is_falling_behind: @growth.is_warning }
 }

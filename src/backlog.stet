@@ -1,9 +1,14 @@
 // The groups of writes that are waiting, in the order that they'll be sent.
 
-import ./bitmap { Walk }
+must not panic
+
+part proofs/backlog
+
+import ./bitmap { Walk, holds }
 import ./commands { capacity }
-import ./limits { Options, why_too_large }
-import ./patch { Patch }
+import ./limits { Options, fits, why_too_large }
+import ./line { cell_count, combined, final_value, final_value_of_both, joined, overlap, partner }
+import ./patch { Patch, overlaid, same_changes_are_equal }
 import ./video { Address, Write }
 
 // A group is a stretch of entries with different addresses. An entry takes four bytes, and would
@@ -13,17 +18,47 @@ data Entry { address: Address = 0, value: u8 = 0, starts_group: Bool = false }
 fn Entry.write(self) -> Write { Write { address: @address, value: @value } }
 
 pub type Backlog { entries: [Entry; capacity], pub readonly size: Size } where size <= capacity
+  claim is_tidy(@entries[..@size])
 
-pub fn Backlog.new() -> Backlog { Backlog { entries: [Entry {}; capacity], size: 0 } }
+// The groups that are waiting.
+pub spec fn Backlog.groups(self) -> [Patch] {
+  claim cell_count(result) == @size and result.size <= @size and result.is_empty() == (@size == 0)
+
+  groups_in(@entries[..@size])
+}
+
+// How many groups come before a boundary.
+pub spec fn Backlog.groups_before(self, at: Int) -> Int {
+  require 0 <= at <= @size, @is_boundary(at)
+  claim min(at, 1) <= result <= at and result <= @groups().size by {
+    splits_at(@entries[..@size], at)
+  }
+
+  claim (result == @groups().size) == (at == @size) by { splits_at(@entries[..@size], at) }
+
+  groups_in(@entries[..at]).size
+}
+
+pub fn Backlog.new() -> Backlog {
+  claim result.size == 0
+
+  Backlog { entries: [Entry {}; capacity], size: 0 }
+}
 
 // Whether a position is between groups, or at either end.
 pub fn Backlog.is_boundary(self, at: Size) -> Bool {
+  require at <= @size
+
   at == 0 or at == @size or @entries[at].starts_group
 }
 
 // A boundary strictly between two positions and near their middle, if there's any between them.
 pub fn Backlog.boundary_between(self, low: Size, high: Size) -> Size? {
+  require low <= high <= @size
   claim if result is some(at) { low < at < high and @is_boundary(at) }
+  claim if result is none {
+    every at in low + 1..high { not @is_boundary(at) }
+  }
 
   middle = (low + high) / 2 + 1
   for at in reverse low + 1..middle {
@@ -39,8 +74,23 @@ pub fn Backlog.boundary_between(self, low: Size, high: Size) -> Size? {
 
 // What the first `count` entries would change.
 pub fn Backlog.first_changes(self, count: Size) -> Patch {
+  require count <= @size
+  claim result.size <= count
+  claim if @is_boundary(count) { result == combined(@groups()[..@groups_before(count)]) }
+
   var changes = Patch.new()
-  for entry in @entries[..count] { changes.put(entry.write()) }
+  for done, entry in @entries[..count] {
+    invariant changes.size <= done
+    invariant every cell: Address { changes.get(cell) == last_in(@entries[..done], cell) }
+
+    changes.put(entry.write())
+  }
+
+  proof {
+    same_changes_are_equal(changes, combined(groups_in(@entries[..count])))
+    if @is_boundary(count) { splits_at(@entries[..@size], count) }
+  }
+
   changes
 }
 
@@ -50,49 +100,110 @@ pub fn Backlog.first_changes(self, count: Size) -> Patch {
 // it. So the new group moves toward the front, and absorbs each group that it shares a cell with,
 // until one would make it too large. It takes the place of the last that it absorbed. If it stayed
 // at the back, a cell that's rewritten in every frame might never be sent.
-pub fn Backlog.add(edit self, take group: Patch, options: Options) -> Bool {
-  claim result or identical(self, old self)
-  claim if old @size == 0 and (old group).size <= capacity { result }
+pub fn Backlog.add(edit self, arriving: Patch, options: Options) -> Bool {
+  spec wanted = joined((old self).groups(), arriving, options)
 
-  var others = self, place = @size
+  proved require arriving.size > 0, fits(arriving, options)
+  claim result == (cell_count(wanted) <= capacity)
+  claim if result { @groups() == wanted } else { identical(self, old self) }
+  claim if old @size + arriving.size <= capacity { result }
+
+  var group = arriving, others = self, place = @size
   while others.entries[..place].find_last_where(entry => group.has(entry.address)) is some(shared) {
-    invariant if @size == 0 {
-      place == 0 and others.size == 0 and group.size == (old group).size
-    }
+    invariant place <= others.size and others.is_boundary(place)
+    invariant group.size > 0 and fits(group, options)
+    invariant others.size + group.size <= @size + arriving.size
+    invariant wanted
+      == joined(groups_in(others.entries[..place]), group, options)
+        + groups_in(others.entries[place..others.size])
+    decreases place
 
     (start, end) = others.group_around(shared)
     older = others.entries[start..end]
+    spec newer = group
+    proof nearest_overlap(others.entries[..others.size], start, shared, end, place, group)
     if not older.all(entry => group.has(entry.address)) {
-      var merged = group
-      for entry in older {
-        if not group.has(entry.address) { merged.put(entry.write()) }
+      merged = with_older(group, older)
+      if why_too_large(merged, options) is not none {
+        prove partner(groups_in(others.entries[..place]), group, options) is none
+        break
       }
 
-      if why_too_large(merged, options) is not none { break }
       group = merged
+    } else {
+      proof same_changes_are_equal(group, overlaid(patch_of(older), group))
     }
 
+    prove group == overlaid(patch_of(older), newer)
+    spec before = others.entries[..others.size]
+    proof absorbs(before, start, end, place, newer, options)
     others.remove(start, end)
+    prove others.entries[..start] == before[..start]
+      and others.entries[start..others.size] == before[end..]
     place = start
   }
 
+  proof if others.entries[..place].all(entry => not group.has(entry.address)) {
+    none_overlap(others.entries[..place], group)
+  }
+
+  prove partner(groups_in(others.entries[..place]), group, options) is none
+  proof splits_at(others.entries[..others.size], place)
+  prove wanted
+    == groups_in(others.entries[..place]) + [group] + groups_in(others.entries[place..others.size])
+  prove cell_count(wanted) == others.size + group.size
   if others.size + group.size > capacity { return false }
   others.insert(place, group)
   self = others
   true
 }
 
+// A group, with those cells of an older one that it doesn't supersede.
+fn with_older(group: Patch, older: [Entry]) -> Patch {
+  claim result == overlaid(patch_of(older), group)
+  claim group.size <= result.size <= group.size + older.size
+
+  var merged = group
+  for done, entry in older {
+    invariant group.size <= merged.size <= group.size + done
+    invariant every cell: Address {
+      merged.get(cell) == (group.get(cell) else last_in(older[..done], cell))
+    }
+
+    if not group.has(entry.address) { merged.put(entry.write()) }
+  }
+
+  proof same_changes_are_equal(merged, overlaid(patch_of(older), group))
+  merged
+}
+
 // A shortcut for `add` with one write, which needs no patch. Returns false, and changes nothing, if
 // the write's cell is in a larger group or there's no room.
 pub fn Backlog.add_lone(edit self, write: Write) -> Bool {
+  spec lone = Patch.of([write])
+
+  claim result or identical(self, old self)
+  claim every options: Options {
+    if result and fits(lone, options) { @groups() == joined((old self).groups(), lone, options) }
+  }
+
+  spec before = @entries[..@size]
   if @entries[..@size].find_last_where(entry => entry.address == write.address) is some(at) {
     if not @is_boundary(at) or not @is_boundary(at + 1) { return false }
     if @entries[..at].any(entry => entry.address == write.address) { return false }
     @entries[at].value = write.value
+    proof lone_write_replaces(before, at, write, lone)
+    prove @entries[..@size]
+      == before[..at]
+        + [Entry { address: write.address, value: write.value, starts_group: true }]
+        + before[at + 1..]
   } else {
     if @size == capacity { return false }
     @entries[@size] = Entry { address: write.address, value: write.value, starts_group: true }
     @size += 1
+    proof lone_write_goes_last(before, write, lone)
+    prove @entries[..@size]
+      == before + [Entry { address: write.address, value: write.value, starts_group: true }]
   }
 
   true
@@ -100,23 +211,81 @@ pub fn Backlog.add_lone(edit self, write: Write) -> Bool {
 
 // Where the group that an entry is in starts and ends.
 fn Backlog.group_around(self, at: Size) -> (Size, Size) {
+  require at < @size
+  claim result.0 <= at < result.1 <= @size and @is_boundary(result.0) and @is_boundary(result.1)
+  claim every inside in result.0 + 1..result.1 { not @entries[inside].starts_group }
+
   var start = at, end = at + 1
-  while not @is_boundary(start) { start -= 1 }
-  while not @is_boundary(end) { end += 1 }
+  while not @is_boundary(start) {
+    invariant start <= at
+      and every inside in start + 1..at + 1 { not @entries[inside].starts_group }
+
+    start -= 1
+  }
+
+  while not @is_boundary(end) {
+    invariant at < end <= @size
+      and every inside in at + 1..end { not @entries[inside].starts_group }
+    decreases @size - end
+
+    end += 1
+  }
+
   (start, end)
 }
 
-pub fn Backlog.remove(edit self, start: Size, end: Size) {
+// Removes the groups before a boundary.
+pub fn Backlog.remove_front(edit self, end: Size) {
+  require end <= @size
+  proved require @is_boundary(end)
+  claim @size == old @size - end
+  claim @groups() == (old self).groups()[(old self).groups_before(end)..]
+
+  proof splits_at(@entries[..@size], end)
+  @remove(0, end)
+}
+
+fn Backlog.remove(edit self, start: Size, end: Size) {
+  spec before = (old self).entries[..old @size]
+
+  require start <= end <= @size
+  proved require @is_boundary(start), @is_boundary(end)
+  claim @entries[..@size] == before[..start] + before[end..]
+
+  proof {
+    splits_at(before, start)
+    splits_at(before, end)
+    tidy_lists_join(before[..start], before[end..])
+  }
+
   @entries.copy_items(end, start, @size - end)
   @size -= end - start
+  prove @entries[..@size] == before[..start] + before[end..]
 }
 
 fn Backlog.insert(edit self, start: Size, group: Patch) {
+  spec before = (old self).entries[..old @size]
+
+  require start <= @size, 1 <= group.size <= capacity - @size
+  proved require @is_boundary(start)
+  claim @groups() == groups_in(before[..start]) + [group] + groups_in(before[start..])
+
   @entries.copy_items(start, start + group.size, @size - start)
   @size += group.size
 
-  var at = start, cells = Walk.new(group.by_row)
-  while cells.next() is some(cell) {
+  var at = start, walk = Walk.new(group.by_row)
+  while walk.next() is some(cell) {
+    invariant walk.cells == group.by_row and start <= at and at + walk.left() == start + group.size
+    invariant @entries[..start] == before[..start]
+      and @entries[start + group.size..@size] == before[start..]
+    invariant every i in start..at { @entries[i].starts_group == (i == start) }
+    invariant every other: Address {
+      last_in(@entries[start..at], other) == if other >= walk.end { group.get(other) } else { none }
+    }
+
+    decreases walk.left()
+
+    spec done = @entries[start..at]
     @entries[at] = Entry {
       address: u16(cell),
       value: group.values[cell],
@@ -124,13 +293,14 @@ fn Backlog.insert(edit self, start: Size, group: Patch) {
     }
 
     at += 1
+    prove @entries[start..at][..at - start - 1] == done
   }
-}
 
-// Whether this is an earlier backlog without some whole groups from its front.
-pub spec fn Backlog.is_rest_of(self, earlier: Backlog) -> Bool {
-  sent = earlier.size - @size
-  sent >= 0
-    and @entries[..@size] == earlier.entries[sent..earlier.size]
-    and (sent == 0 or @size == 0 or @entries[0].starts_group)
+  spec added = @entries[start..at]
+  prove @entries[..@size] == before[..start] + added + before[start..]
+  proof {
+    same_changes_are_equal(patch_of(added), group)
+    splits_at(before, start)
+    group_goes_between(before[..start], added, before[start..])
+  }
 }

@@ -65,3 +65,10 @@ pub fn why_too_large(group: Patch, options: Options) -> Refusal? {
   cycles = cycles_alone(group, options.costs)
   if cycles > options.budget { :over_budget(cycles) } else { none }
 }
+
+// This is why `Queue.write` needn't encode a single write to know that it fits.
+pub proof fn one_cell_fits(group: Patch, options: Options) {
+  spec run = options.costs.horizontal_run
+
+  claim if group.size == 1 and run.setup + run.per_cell <= options.budget { fits(group, options) }
+}

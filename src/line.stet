@@ -97,3 +97,10 @@ pub proof fn joining_keeps_fit(ahead: [Patch], group: Patch, options: Options) {
     joining_keeps_fit(ahead[..at], overlaid(ahead[at], group), options)
   }
 }
+
+pub proof fn one_group_combined(groups: [Patch]) {
+  require groups.size == 1
+  claim combined(groups) == groups[0]
+
+  same_changes_are_equal(combined(groups), groups[0])
+}
