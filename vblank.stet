@@ -4,6 +4,8 @@
 pub module
 
 must not panic
+must terminate
+must be proved
 
 import ./src/backlog { Backlog, next_boundary }
 import ./src/bursts
@@ -109,6 +111,8 @@ pub fn Queue.write(edit self, write: Write) fails Refusal {
   }
 
   claim never allocates
+  claim never panics
+  claim terminates
 
   run = @options.costs.horizontal_run
   proof {
@@ -138,6 +142,8 @@ pub fn Queue.write_group(edit self, writes: [Write]) fails Refusal {
   }
 
   claim never allocates
+  claim never panics
+  claim terminates
 
   group = Patch.of(writes)
   if why_too_large(group, @options) is some(refusal) { fail refusal }
@@ -192,17 +198,21 @@ pub fn Queue.next_frame(edit self) -> Frame {
   claim result.backlog == @backlog() and result.backlog == cell_count(@groups())
   claim if result.backlog == 0 { not result.is_falling_behind }
   claim never allocates
+  claim never panics
+  claim terminates
 
   var list = CommandList.new(), cycles = 0
-  var fitting: Size = 0, too_many = @waiting.size, next: Size? = @waiting.size
+  var fitting: Size = 0, too_many: Size = @waiting.size + 1
+  var next: Size? = if @waiting.size > 0 { @waiting.size } else { none }
 
   // Groups are priced together, since they may join or supersede each other. The first always fits,
   // or it would have been refused.
   while next is some(count) {
     // The list is only ever replaced by one that fits, however the search goes.
     invariant cycles <= @options.budget and cycles == cycles_to_run(list.bytes(), @options.costs)
-    invariant fitting <= too_many <= @waiting.size
-    invariant @waiting.is_boundary(fitting) and @waiting.is_boundary(too_many)
+    invariant fitting < too_many <= @waiting.size + 1
+    invariant if next is some(at) { fitting < at < too_many }
+    invariant @waiting.is_boundary(fitting)
     invariant if fitting == 0 {
       list.bytes().is_empty()
     } else {
@@ -214,19 +224,21 @@ pub fn Queue.next_frame(edit self) -> Frame {
         == final_value(earlier[..@waiting.groups_before(fitting)], cell)
     }
 
-    invariant if next is some(at) { fitting <= at <= too_many and @waiting.is_boundary(at) }
-    invariant if next is none {
+    invariant if next is some(at) {
+      @waiting.is_boundary(at)
+    } else {
       every at in fitting + 1..too_many { not @waiting.is_boundary(at) }
     }
 
-    invariant (next == @waiting.size and fitting == 0)
-      or (next is none and fitting == @waiting.size)
-      or (fitting < too_many
-        and next != fitting
-        and next != too_many
+    invariant if too_many > @waiting.size {
+      next == @waiting.size or fitting == @waiting.size
+    } else {
+      @waiting.is_boundary(too_many)
         and not fits(@waiting.first_changes(too_many), @options)
-        and not fits(@waiting.first_changes(@waiting.size), @options))
-    decreases too_many - fitting + Int(next == @waiting.size) + Int(next is not none)
+        and not fits(@waiting.first_changes(@waiting.size), @options)
+    }
+
+    decreases too_many - fitting
 
     trial = bursts.encode(@waiting.first_changes(count), @options.costs)
     trial_cycles = trial.cycles(@options.costs)

@@ -54,8 +54,9 @@ pub fn Backlog.is_boundary(self, at: Size) -> Bool {
 
 // A boundary strictly between two positions and near their middle, if there's any between them.
 pub fn Backlog.boundary_between(self, low: Size, high: Size) -> Size? {
-  require low <= high <= @size
-  claim if result is some(at) { low < at < high and @is_boundary(at) }
+  require low < high <= @size + 1
+  claim if result is some(at) { low < at < high }
+  claim if result is some(at) { @is_boundary(at) }
   claim if result is none {
     every at in low + 1..high { not @is_boundary(at) }
   }

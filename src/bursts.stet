@@ -25,7 +25,7 @@ fn Axis.convert(self, position: Position) -> Position {
 data Layout { horizontal: Bitmap, vertical: Bitmap }
 
 // A command without its values.
-data Burst { kind: Kind = :horizontal_run, address: Address = 0, count: u8 = 0 }
+data Burst { kind: Kind = :horizontal_run, address: Address = 0, count: u8 = 1 } where count >= 1
 
 // Returns commands that write each cell of the patch once, and no other cell. They're the cheapest
 // of three layouts, so some other choice of axes may be cheaper still.

@@ -146,9 +146,9 @@ pub CommandReader is Iterator {
 
     claim (result is none) == before.is_empty()
     claim if result is none { @rest == before }
+    claim if result is not none { @rest.size < old @rest.size }
     claim if result is some(command) {
-      @rest.size < before.size
-        and command.values.size == value_count(command.kind, command.count)
+      command.values.size == value_count(command.kind, command.count)
         and command.address + (command.count - 1) * command.kind.stride < memory_size
     }
 
@@ -166,6 +166,8 @@ pub CommandReader is Iterator {
       }
     }
 
+    claim never panics
+
     bytes = @rest
     if bytes.is_empty() { return none }
 
@@ -181,6 +183,8 @@ pub CommandReader is Iterator {
 // How long the console takes to run the list.
 pub fn CommandList.cycles(self, costs: Costs) -> Int {
   claim result == cycles_to_run(@bytes(), costs)
+  claim never panics
+  claim terminates
 
   var total = 0, reader = @iter()
   while reader.next() is some(command) {
@@ -200,6 +204,9 @@ pub fn CommandList.apply(self, edit memory: Memory) {
   claim every cell: Address {
     memory[cell] == (value_written(@bytes(), cell) else old memory[cell])
   }
+
+  claim never panics
+  claim terminates
 
   var reader = @iter()
   while reader.next() is some(command) {
