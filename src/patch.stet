@@ -25,6 +25,7 @@ pub spec fn Patch.get(self, cell: Address) -> u8? {
 
 pub fn Patch.new() -> Patch {
   claim result.size == 0 and every cell: Address { result.get(cell) is none }
+  claim never panics
 
   Patch { values: [0; memory_size], by_row: bitmap.empty(), by_column: bitmap.empty(), size: 0 }
 }
@@ -32,6 +33,8 @@ pub fn Patch.new() -> Patch {
 pub fn Patch.of(writes: [Write]) -> Patch {
   claim every cell: Address { result.get(cell) == last_value(writes, cell) }
   claim min(1, writes.size) <= result.size <= writes.size
+  claim never panics
+  claim terminates
 
   var patch = Patch.new()
   for done, write in writes {
@@ -56,6 +59,7 @@ pub fn Patch.put(edit self, write: Write) {
   }
 
   claim @size == old @size + Int((old self).get(write.address) is none) and @size > 0
+  claim never panics
 
   proof bitmap.counts_its_cells(@by_row, write.address, bitmap_size)
   @size += Int(not @has(write.address))

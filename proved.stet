@@ -1,0 +1,97 @@
+// The rules that span many calls. A `Game` makes the real calls, and its claims hold after any
+// number of them in any order. The package's users can't import this file.
+
+import ./src/history { Accepted, after_arrival, after_frame, explains, replayed }
+import ./src/patch { Patch }
+import ./src/video { last_value }
+import ./vblank { Address, Frame, Memory, Options, Queue, Write }
+
+pub type Game {
+  queue: Queue,
+  first_screen: Memory,
+  screen: Memory,                       // Each frame's commands are run on this.
+  direct: Memory,                       // Each accepted write is made on this at once.
+  accepted: ProofOnly<List<Accepted>>,  // The accepted groups that aren't empty, in order.
+}
+  // Rule 2. The screen is what making some of the accepted groups, whole and in order, would leave.
+  claim every cell: Address {
+    @screen[cell] == (replayed(@accepted, -1, cell) else @first_screen[cell])
+  }
+
+  // Rule 4. What's waiting is all that keeps the screen from having every accepted write.
+  claim every cell: Address { @direct[cell] == (@queue.pending(cell) else @screen[cell]) }
+
+  // Rule 5. A group is on the screen by the time that it has waited as long as it was promised.
+  claim every group in @accepted { group.turn < max(group.frames_left, 0) }
+  claim explains(@accepted, @queue.groups())
+
+pub fn Game.new(options: Options, screen: Memory) -> Game {
+  Game {
+    queue: Queue.new(options),
+    first_screen: screen,
+    screen,
+    direct: screen,
+    accepted: proof_only([]),
+  }
+}
+
+pub fn Game.write(edit self, write: Write) {
+  spec before = @queue.groups()
+  @queue.write(write) catch _ { return }
+  @direct[write.address] = write.value
+  proof history.arrival_is_explained(@accepted, before, Patch.of([write]), @queue.options)
+  @accepted = proof_only(after_arrival(@accepted, before, @queue.groups(), Patch.of([write])))
+}
+
+pub fn Game.write_group(edit self, writes: [Write]) {
+  spec before = @queue.groups()
+  @queue.write_group(writes) catch _ { return }
+  make_each(edit @direct, writes)
+  proof history.arrival_is_explained(@accepted, before, Patch.of(writes), @queue.options)
+  @accepted = proof_only(after_arrival(@accepted, before, @queue.groups(), Patch.of(writes)))
+}
+
+fn make_each(edit memory: Memory, writes: [Write]) {
+  claim every cell: Address {
+    memory[cell] == (last_value(writes, cell) else old memory[cell])
+  }
+
+  for done, write in writes {
+    invariant every cell: Address {
+      memory[cell] == (last_value(writes[..done], cell) else old memory[cell])
+    }
+
+    memory[write.address] = write.value
+  }
+}
+
+pub fn Game.show_frame(edit self) -> Frame {
+  claim @direct == old @direct
+  claim @queue.groups().size <= max((old @queue).groups().size - 1, 0)
+
+  spec earlier = @queue.groups()
+  frame = @queue.next_frame()
+  frame.commands.apply(edit @screen)
+  spec sent = @queue.sent_from(earlier).size
+  proof history.frame_is_explained(@accepted, earlier, sent)
+  prove @queue.groups() == earlier[sent..]
+  @accepted = proof_only(after_frame(@accepted, sent))
+  frame
+}
+
+// Any queue can be drained, and the screen then has every accepted write.
+pub fn Game.drain(edit self) {
+  claim terminates
+  claim @queue.backlog() == 0 and @screen == old @direct
+
+  while @queue.backlog() > 0 {
+    invariant @direct == old @direct
+    decreases @queue.groups().size
+
+    _ = @show_frame()
+  }
+
+  prove every cell in 0..vblank.memory_size { @screen[cell] == @direct[cell] } by {
+    prove @queue.pending(u16(cell)) is none
+  }
+}
