@@ -95,3 +95,48 @@ pub fn Game.drain(edit self) {
     prove @queue.pending(u16(cell)) is none
   }
 }
+
+// What a game can see of its backlog, from the results of its own calls.
+pub type Watcher {
+  queue: Queue,
+  last_backlog: Size = 0,
+  was_full: Bool = false,  // Whether a write has been turned away since the last frame.
+  growing_frames: Size = 0,  // How many frames in a row have carried over more than the one before.
+  strained_frames: Size = 0,  // How many have grown or been full, since one emptied the queue.
+}
+  claim @queue.trend().last == @last_backlog and @queue.trend().has_overflowed == @was_full
+  claim @queue.trend().streak >= min(@growing_frames, @queue.options.patience)
+  claim @queue.trend().growth() <= @strained_frames
+  claim if @queue.trend().is_warning { @strained_frames >= @queue.options.patience }
+
+pub fn Watcher.new(options: Options) -> Watcher { Watcher { queue: Queue.new(options) } }
+
+pub fn Watcher.write(edit self, write: Write) {
+  @queue.write(write) catch refusal {
+    if refusal is :full { @was_full = true }
+  }
+}
+
+pub fn Watcher.write_group(edit self, writes: [Write]) {
+  @queue.write_group(writes) catch refusal {
+    if refusal is :full { @was_full = true }
+  }
+}
+
+pub fn Watcher.next_frame(edit self) -> Frame {
+  // Rule 6. Steady growth always gets a warning, and a burst that's draining strains one frame.
+  claim if @growing_frames >= @queue.options.patience { result.is_falling_behind }
+  claim if @strained_frames < @queue.options.patience { not result.is_falling_behind }
+
+  frame = @queue.next_frame()
+  has_grown = frame.backlog > @last_backlog
+  @growing_frames = if has_grown { @growing_frames + 1 } else { 0 }
+  @strained_frames = if frame.backlog == 0 {
+    0
+  } else {
+    @strained_frames + Int(has_grown or @was_full)
+  }
+
+  (@last_backlog, @was_full) = (frame.backlog, false)
+  frame
+}

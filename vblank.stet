@@ -57,11 +57,14 @@ pub type Queue { pub readonly options: Options, waiting: Backlog, growth: Trend 
 // The groups that are waiting, from the front of the line.
 internal spec fn Queue.groups(self) -> [Patch] { @waiting.groups() }
 
+internal spec fn Queue.trend(self) -> Trend { @growth }
+
 // What draining the queue would leave in a cell, or none if no write to it is waiting.
 pub spec fn Queue.pending(self, cell: Address) -> u8? { final_value(@groups(), cell) }
 
 pub fn Queue.new(options: Options = Options {}) -> Queue {
   claim result.options == options and result.backlog() == 0
+  claim result.trend() == Trend.new()
   claim never allocates
 
   Queue { options, waiting: Backlog.new(), growth: Trend.new() }
@@ -110,6 +113,7 @@ pub fn Queue.write(edit self, write: Write) fails Refusal {
     (old self).is_reason(refusal, group) and identical(@waiting, old @waiting)
   }
 
+  claim @trend().has_noted((old self).trend(), fails :full)
   claim never allocates
   claim never panics
   claim terminates
@@ -141,6 +145,7 @@ pub fn Queue.write_group(edit self, writes: [Write]) fails Refusal {
     (old self).is_reason(refusal, offered) and identical(@waiting, old @waiting)
   }
 
+  claim @trend().has_noted((old self).trend(), fails :full)
   claim never allocates
   claim never panics
   claim terminates
@@ -197,6 +202,8 @@ pub fn Queue.next_frame(edit self) -> Frame {
 
   claim result.backlog == @backlog() and result.backlog == cell_count(@groups())
   claim if result.backlog == 0 { not result.is_falling_behind }
+  claim @trend().follows((old self).trend(), result.backlog, @options.patience)
+  claim result.is_falling_behind == @trend().is_warning
   claim never allocates
   claim never panics
   claim terminates

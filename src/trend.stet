@@ -5,22 +5,47 @@ pub type Patience = u8 where it >= 1
 // Growth is counted in two ways. A streak catches steady growth, even below an earlier peak, and
 // new peaks catch growth that's slow or uneven. Neither is counted past the patience.
 pub type Trend {
-  last: u8 = 0,
-  streak: u8 = 0,
+  pub readonly last: u8 = 0,
+  pub readonly streak: u8 = 0,
   peak: u8 = 0,
   new_peaks: u8 = 0,
-  has_overflowed: Bool = false,
+  pub readonly has_overflowed: Bool = false,
   pub readonly is_warning: Bool = false,
 }
-  claim @last >= @peak / 2
+  claim @peak / 2 <= @last <= @peak
 
 pub fn Trend.new() -> Trend { Trend {} }
+
+// How far the growth has been counted, by whichever way is ahead.
+pub spec fn Trend.growth(self) -> Int { max(@streak, @new_peaks) }
+
+// What any frame does to the trend, however peaks are tracked.
+pub spec fn Trend.follows(self, before: Trend, backlog: Int, patience: Patience) -> Bool {
+  has_grown = backlog > before.last
+  @last == backlog
+    and not @has_overflowed
+    and (if has_grown { @streak >= min(before.streak + 1, patience) })
+    and (if @streak >= patience { @is_warning })
+    and @growth() <= before.growth() + Int(has_grown or before.has_overflowed)
+    and (if @is_warning { before.is_warning or @growth() >= patience })
+    and (if backlog == 0 { @growth() == 0 and not @is_warning })
+}
+
+// Whether this is an earlier trend, after a call that may have found the queue full.
+pub spec fn Trend.has_noted(self, before: Trend, is_full: Bool) -> Bool {
+  @last == before.last
+    and @streak == before.streak
+    and @growth() == before.growth()
+    and @is_warning == before.is_warning
+    and @has_overflowed == (before.has_overflowed or is_full)
+}
 
 // A full queue can't grow, so a frame in which it turned a write away counts as a new peak.
 pub fn Trend.record_overflow(edit self) { @has_overflowed = true }
 
 pub fn Trend.record_frame(edit self, backlog: u8, patience: Patience) {
   claim if backlog == 0 { not @is_warning }
+  claim @follows(old self, backlog, patience)
 
   if backlog <= @peak / 2 {
     self = Trend { last: backlog, peak: backlog }
