@@ -56,13 +56,7 @@ fn make_each(edit memory: Memory, writes: [Write]) {
     memory[cell] == (last_value(writes, cell) else old memory[cell])
   }
 
-  for done, write in writes {
-    invariant every cell: Address {
-      memory[cell] == (last_value(writes[..done], cell) else old memory[cell])
-    }
-
-    memory[write.address] = write.value
-  }
+  for write in writes { memory[write.address] = write.value }
 }
 
 pub fn Game.show_frame(edit self) -> Frame {
@@ -74,7 +68,6 @@ pub fn Game.show_frame(edit self) -> Frame {
   frame.commands.apply(edit @screen)
   spec sent = @queue.sent_from(earlier).size
   proof history.frame_is_explained(@accepted, earlier, sent)
-  prove @queue.groups() == earlier[sent..]
   @accepted = proof_only(after_frame(@accepted, sent))
   frame
 }
@@ -85,14 +78,9 @@ pub fn Game.drain(edit self) {
   claim @queue.backlog() == 0 and @screen == old @direct
 
   while @queue.backlog() > 0 {
-    invariant @direct == old @direct
     decreases @queue.groups().size
 
     _ = @show_frame()
-  }
-
-  prove every cell in 0..vblank.memory_size { @screen[cell] == @direct[cell] } by {
-    prove @queue.pending(u16(cell)) is none
   }
 }
 

@@ -217,8 +217,12 @@ pub fn Queue.next_frame(edit self) -> Frame {
   while next is some(count) {
     // The list is only ever replaced by one that fits, however the search goes.
     invariant cycles <= @options.budget and cycles == cycles_to_run(list.bytes(), @options.costs)
+
+    // The bounds close in on each other.
     invariant fitting < too_many <= @waiting.size + 1
     invariant if next is some(at) { fitting < at < too_many }
+
+    // The list holds the commands for the groups before `fitting`.
     invariant @waiting.is_boundary(fitting)
     invariant if fitting == 0 {
       list.bytes().is_empty()
@@ -231,6 +235,7 @@ pub fn Queue.next_frame(edit self) -> Frame {
         == final_value(earlier[..@waiting.groups_before(fitting)], cell)
     }
 
+    // The search tries everything first, and only stops when its bounds are one group apart.
     invariant if next is some(at) {
       @waiting.is_boundary(at)
     } else {
@@ -261,6 +266,8 @@ pub fn Queue.next_frame(edit self) -> Frame {
   spec taken = @waiting.groups_before(fitting)
   proof if fitting < @waiting.size {
     next_boundary(@waiting, fitting, too_many)
+
+    // One more group wouldn't fit, and the first does, so this frame has at least that one.
     prove not fits(combined(earlier[..taken + 1]), @options)
     line.one_group_combined(earlier[..1])
   }
@@ -268,7 +275,6 @@ pub fn Queue.next_frame(edit self) -> Frame {
   @waiting.remove_front(fitting)
   proof line.final_value_of_both(earlier[..taken], earlier[taken..])
   prove earlier[..taken] + earlier[taken..] == earlier and @sent_from(earlier) == earlier[..taken]
-  prove if taken < earlier.size { earlier[..taken] + [earlier[taken]] == earlier[..taken + 1] }
   @growth.record_frame(u8(@waiting.size), @options.patience)
   Frame { commands: list, cycles, backlog: @waiting.size, is_falling_behind: @growth.is_warning }
 }

@@ -81,7 +81,6 @@ pub fn Backlog.first_changes(self, count: Size) -> Patch {
 
   var changes = Patch.new()
   for done, entry in @entries[..count] {
-    invariant changes.size <= done
     invariant every cell: Address { changes.get(cell) == last_in(@entries[..done], cell) }
 
     changes.put(entry.write())
@@ -113,7 +112,11 @@ pub fn Backlog.add(edit self, arriving: Patch, options: Options) -> Bool {
   while others.entries[..place].find_last_where(entry => group.has(entry.address)) is some(shared) {
     invariant place <= others.size and others.is_boundary(place)
     invariant group.size > 0 and fits(group, options)
+
+    // Merging never takes more room than the two groups did apart.
     invariant others.size + group.size <= @size + arriving.size
+
+    // Each pass is one step of `joined`, and the groups from `place` on are done with.
     invariant wanted
       == joined(groups_in(others.entries[..place]), group, options)
         + groups_in(others.entries[place..others.size])
@@ -125,22 +128,15 @@ pub fn Backlog.add(edit self, arriving: Patch, options: Options) -> Bool {
     proof nearest_overlap(others.entries[..others.size], start, shared, end, place, group)
     if not older.all(entry => group.has(entry.address)) {
       merged = with_older(group, older)
-      if why_too_large(merged, options) is not none {
-        prove partner(groups_in(others.entries[..place]), group, options) is none
-        break
-      }
-
+      if why_too_large(merged, options) is not none { break }
       group = merged
     } else {
       proof same_changes_are_equal(group, overlaid(patch_of(older), group))
     }
 
-    prove group == overlaid(patch_of(older), newer)
     spec before = others.entries[..others.size]
     proof absorbs(before, start, end, place, newer, options)
     others.remove(start, end)
-    prove others.entries[..start] == before[..start]
-      and others.entries[start..others.size] == before[end..]
     place = start
   }
 
@@ -194,17 +190,11 @@ pub fn Backlog.add_lone(edit self, write: Write) -> Bool {
     if @entries[..at].any(entry => entry.address == write.address) { return false }
     @entries[at].value = write.value
     proof lone_write_replaces(before, at, write, lone)
-    prove @entries[..@size]
-      == before[..at]
-        + [Entry { address: write.address, value: write.value, starts_group: true }]
-        + before[at + 1..]
   } else {
     if @size == capacity { return false }
     @entries[@size] = Entry { address: write.address, value: write.value, starts_group: true }
     @size += 1
     proof lone_write_goes_last(before, write, lone)
-    prove @entries[..@size]
-      == before + [Entry { address: write.address, value: write.value, starts_group: true }]
   }
 
   true
@@ -217,16 +207,9 @@ fn Backlog.group_around(self, at: Size) -> (Size, Size) {
   claim every inside in result.0 + 1..result.1 { not @entries[inside].starts_group }
 
   var start = at, end = at + 1
-  while not @is_boundary(start) {
-    invariant start <= at
-      and every inside in start + 1..at + 1 { not @entries[inside].starts_group }
-
-    start -= 1
-  }
+  while not @is_boundary(start) { start -= 1 }
 
   while not @is_boundary(end) {
-    invariant at < end <= @size
-      and every inside in at + 1..end { not @entries[inside].starts_group }
     decreases @size - end
 
     end += 1
@@ -261,7 +244,6 @@ fn Backlog.remove(edit self, start: Size, end: Size) {
 
   @entries.copy_items(end, start, @size - end)
   @size -= end - start
-  prove @entries[..@size] == before[..start] + before[end..]
 }
 
 fn Backlog.insert(edit self, start: Size, group: Patch) {
@@ -286,7 +268,6 @@ fn Backlog.insert(edit self, start: Size, group: Patch) {
 
     decreases walk.left()
 
-    spec done = @entries[start..at]
     @entries[at] = Entry {
       address: u16(cell),
       value: group.values[cell],
@@ -294,7 +275,6 @@ fn Backlog.insert(edit self, start: Size, group: Patch) {
     }
 
     at += 1
-    prove @entries[start..at][..at - start - 1] == done
   }
 
   spec added = @entries[start..at]

@@ -30,7 +30,6 @@ pub fn empty() -> Bitmap {
   claim count(result) == 0
 
   bitmap: Bitmap = [0; 32]
-  proof gap_adds_nothing(bitmap, 0, bitmap_size)
   bitmap
 }
 
@@ -87,6 +86,8 @@ pub inline fn Walk.next(edit self) -> Position? {
   claim @left() == (old self).left() - Int(result is not none)
 
   while @rest == 0 {
+    // Passing over an empty word skips no cell. `stet add` searches only briefly, and needs these
+    // to see that loops over a walk end.
     invariant @cells == old @cells and 32 * @line <= @end <= 32 * @line + 32 and @end <= old @end
     invariant every bit in 0..32 {
       has_bit32(@rest, bit) == (has_bit32(@cells[@line], bit) and 32 * @line + bit < @end)
@@ -96,10 +97,7 @@ pub inline fn Walk.next(edit self) -> Position? {
     decreases @line
 
     @end = proof_only(32 * @line)
-    if @line == 0 {
-      proof gap_adds_nothing(@cells, 0, old @end)
-      return none
-    }
+    if @line == 0 { return none }
 
     @line -= 1
     @rest = @cells[@line]
@@ -145,17 +143,8 @@ pub proof fn same_cells_are_equal(a: Bitmap, b: Bitmap) {
   claim a == b
 
   prove every line in 0..32 { a[line] == b[line] } by {
-    prove every bit in 0..32 { has_bit32(a[line], bit) == has_bit32(b[line], bit) } by {
-      prove holds(a, 32 * line + bit) == holds(b, 32 * line + bit)
-    }
-
-    same_bits(a[line], b[line])
+    prove every bit in 0..32 { has_bit32(a[line], bit) == has_bit32(b[line], bit) }
   }
-}
-
-proof fn same_bits(a: u32, b: u32) {
-  require every bit in 0..32 { has_bit32(a, bit) == has_bit32(b, bit) }
-  claim a == b
 }
 
 pub proof fn counts_its_cells(bitmap: Bitmap, position: Int, end: Int) {

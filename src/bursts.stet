@@ -44,7 +44,6 @@ pub fn encode(patch: Patch, costs: Costs) -> CommandList {
     Layout { horizontal: bitmap.empty(), vertical: patch.by_column },
     along_longer_lines(patch),
   ]
-  prove layouts[0].divides(patch) and layouts[1].divides(patch) and layouts[2].divides(patch)
   var cheapest = 0, least = Int.max_value()
   for index, layout in layouts {
     invariant 0 <= cheapest < 3
@@ -61,7 +60,6 @@ pub fn encode(patch: Patch, costs: Costs) -> CommandList {
   }
 
   chosen = layouts[cheapest]
-  prove chosen.divides(patch)
   var list = CommandList.new()
   add_bursts(edit list, split(:horizontal, chosen.horizontal, patch.values, costs), patch.values)
   add_bursts(edit list, split(:vertical, chosen.vertical, patch.values, costs), patch.values)
@@ -75,6 +73,7 @@ fn along_longer_lines(patch: Patch) -> Layout {
   var layout = Layout { horizontal: patch.by_row, vertical: bitmap.empty() }
   var walk = Walk.new(patch.by_row)
   while walk.next() is some(cell) {
+    // Each cell starts out horizontal, and can only move when the walk reaches it.
     invariant walk.cells == patch.by_row and layout.divides(patch)
     invariant every other in 0..walk.end { not holds(layout.vertical, transposed(other)) }
     decreases walk.left()
@@ -143,7 +142,6 @@ fn add_bursts(edit list: CommandList, plan: Split, values: Memory) {
     decreases left
 
     burst = plan.bursts[left - 1]
-    prove below(plan.bursts[..left], burst.count) == plan.bursts[..left - burst.count]
     list.add(burst.kind, burst.address, burst.count, values)
     left -= burst.count
   }
@@ -184,7 +182,7 @@ inline fn split(axis: Axis, cells: Bitmap, values: Memory, costs: Costs) -> Spli
     decreases walk.left()
 
     address = axis.convert(position)
-    prove axis.convert(address) == position and address < memory_size
+    proof stays_in_memory(axis, cells, position)
     is_adjacent = address + axis.step == following
     is_same = is_adjacent and values[address] == values[following]
     spec later = plan.bursts[..plan.size]

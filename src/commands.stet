@@ -97,7 +97,6 @@ internal fn CommandList.add(edit self, kind: Kind, address: Address, count: u8, 
   @buffer[@size + 1] = u8(address % 256)
   @buffer[@size + 2] = count
   for i in 0..values {
-    invariant @buffer[..@size] == before
     invariant @buffer[@size] == Int(kind) * 16 + address / 256
     invariant @buffer[@size + 1] == address % 256 and @buffer[@size + 2] == count
     invariant every j in 0..i { @buffer[start + j] == source[address + j * kind.stride] }
@@ -106,14 +105,7 @@ internal fn CommandList.add(edit self, kind: Kind, address: Address, count: u8, 
   }
 
   spec command = @buffer[@size..start + values]
-  prove @buffer[..start + values] == before + command
-  prove is_well_formed(command)
   proof lists_join(before, command)
-  prove every costs: Costs {
-    cycles_to_run(command, costs) == price(costs.of_kind(kind), count)
-  } by {
-    cases kind
-  }
 
   prove every cell: Address {
     value_written(command, cell)
@@ -122,8 +114,6 @@ internal fn CommandList.add(edit self, kind: Kind, address: Address, count: u8, 
       } else {
         none
       }
-  } by {
-    cases kind
   }
 
   @size = start + values

@@ -95,7 +95,5 @@ pub proof fn lists_join(first: [u8], second: [u8]) {
   if first.size > 0 {
     size = header(first).size
     lists_join(first[size..], second)
-    prove header(first + second) == header(first)
-    prove (first + second)[size..] == first[size..] + second
   }
 }

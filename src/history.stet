@@ -68,7 +68,8 @@ spec fn after_merges(history: [Accepted], ahead: [Patch], group: Patch, merges: 
 }
 
 // The history after a group is accepted, given the line before and after. The group is promised a
-// frame for each group that's then in line, which is no more than the backlog.
+// frame for each group that's then in line, which is no more than the backlog (see
+// `Backlog.groups`).
 pub spec fn after_arrival(
   history: [Accepted],
   before: [Patch],
@@ -134,7 +135,6 @@ proof fn merge_is_explained(
       turn + Int(turn >= place)
     }
 
-    prove groups[earlier].get(cell) == merged[turn].get(cell)
     same_replay(history, earlier, after, turn, cell)
   }
 }
@@ -165,7 +165,6 @@ proof fn merges_are_explained(
       ahead[..at] + [merged] + rest,
     )
     merges_are_explained(after_merge(history, at, ahead.size), ahead[..at], merged, rest, options)
-    prove after + behind == joined(ahead[..at], merged, options) + rest
   }
 }
 
@@ -189,7 +188,6 @@ pub proof fn arrival_is_explained(
   if changes.size > 0 {
     longer = history + [Accepted { changes, turn: before.size, frames_left: after.size }]
     prove longer[..history.size] == history
-    prove explains(longer, before + [changes])
     merges_are_explained(longer, before, changes, [], options)
     prove every cell: Address { replayed(updated, -1, cell) == replayed(history, -1, cell) } by {
       same_replay(longer, -1, updated, -1, cell)

@@ -57,10 +57,7 @@ pub proof fn final_value_of_both(front: [Patch], back: [Patch]) {
     final_value(front + back, cell) == (final_value(back, cell) else final_value(front, cell))
   }
 
-  if back.size > 0 {
-    final_value_of_both(front, back[..back.size - 1])
-    prove (front + back)[..front.size + back.size - 1] == front + back[..back.size - 1]
-  }
+  if back.size > 0 { final_value_of_both(front, back[..back.size - 1]) }
 }
 
 // Wherever a group ends up, the memory ends up as if it had been sent last.
@@ -76,10 +73,6 @@ pub proof fn joining_keeps_order(ahead: [Patch], group: Patch, options: Options)
     joining_keeps_order(ahead[..at], merged, options)
     final_value_of_both(joined(ahead[..at], merged, options), ahead[at + 1..])
     final_value_of_both(ahead[..at + 1], ahead[at + 1..])
-    prove ahead[..at + 1] + ahead[at + 1..] == ahead
-    prove every cell: Address {
-      group.get(cell) is none or final_value(ahead[at + 1..], cell) is none
-    }
   }
 }
 

@@ -37,12 +37,7 @@ pub fn Patch.of(writes: [Write]) -> Patch {
   claim terminates
 
   var patch = Patch.new()
-  for done, write in writes {
-    invariant every cell: Address { patch.get(cell) == last_value(writes[..done], cell) }
-    invariant min(1, done) <= patch.size <= done
-
-    patch.put(write)
-  }
+  for write in writes { patch.put(write) }
 
   patch
 }
@@ -73,18 +68,6 @@ pub fn Patch.put(edit self, write: Write) {
 pub proof fn same_changes_are_equal(a: Patch, b: Patch) {
   require every cell: Address { a.get(cell) == b.get(cell) }
   claim a == b
-
-  prove every cell in 0..memory_size {
-    a.values[cell] == b.values[cell] and holds(a.by_row, cell) == holds(b.by_row, cell)
-  } by {
-    prove a.get(u16(cell)) == b.get(u16(cell))
-  }
-
-  prove every position in 0..bitmap_size {
-    holds(a.by_column, position) == holds(b.by_column, position)
-  } by {
-    prove transposed(transposed(position)) == position
-  }
 
   bitmap.same_cells_are_equal(a.by_row, b.by_row)
   bitmap.same_cells_are_equal(a.by_column, b.by_column)

@@ -56,13 +56,6 @@ proof fn last_in_parts(entries: [Entry], at: Int) {
   if at < entries.size { last_in_parts(entries[..entries.size - 1], at) }
 }
 
-proof fn one_group(entries: [Entry]) {
-  require entries.size > 0, every i in 1..entries.size { not entries[i].starts_group }
-  claim groups_in(entries) == [patch_of(entries)]
-
-  unfold groups_in(entries)
-}
-
 proof fn groups_join(front: [Entry], back: [Entry]) {
   require back.is_empty() or back[0].starts_group
   decreases back.size
@@ -70,13 +63,7 @@ proof fn groups_join(front: [Entry], back: [Entry]) {
 
   if not back.is_empty() {
     start = back.find_last_where(entry => entry.starts_group) else 0
-    prove (front + back)[front.size + start].starts_group
-    prove (front + back).find_last_where(entry => entry.starts_group) == front.size + start
-    prove (front + back)[..front.size + start] == front + back[..start]
-    prove (front + back)[front.size + start..] == back[start..]
     groups_join(front, back[..start])
-    unfold groups_in(front + back)
-    unfold groups_in(back)
   }
 }
 
@@ -93,7 +80,6 @@ proof fn splits_at(entries: [Entry], at: Int) {
   claim groups_in(entries) == groups_in(entries[..at]) + groups_in(entries[at..])
 
   groups_join(entries[..at], entries[at..])
-  prove entries[..at] + entries[at..] == entries
 }
 
 proof fn group_goes_between(front: [Entry], group: [Entry], back: [Entry]) {
@@ -102,18 +88,12 @@ proof fn group_goes_between(front: [Entry], group: [Entry], back: [Entry]) {
   claim is_tidy(front + group + back)
   claim groups_in(front + group + back) == groups_in(front) + [patch_of(group)] + groups_in(back)
 
-  one_group(group)
   tidy_lists_join(front, group)
-  tidy_lists_join(front + group, back)
 }
 
 proof fn none_overlap(entries: [Entry], group: Patch) {
   require every entry in entries { group.get(entry.address) is none }
   claim every older in groups_in(entries) { not overlap(older, group) }
-
-  prove every cell: Address {
-    group.get(cell) is none or final_value(groups_in(entries), cell) is none
-  }
 }
 
 // Whether `start..end` is the last group before `place` that shares a cell with the new one.
@@ -152,10 +132,7 @@ proof fn nearest_overlap(
 
   splits_at(entries, place)
   splits_at(entries[..place], end)
-  splits_at(entries[..end], start)
-  one_group(entries[start..end])
   none_overlap(entries[end..place], group)
-  prove entries[start..end][shared - start] == entries[shared]
   prove patch_of(entries[start..end]).get(entries[shared].address) is not none
   prove overlap(groups_in(entries[..place])[groups_in(entries[..start]).size], group)
 }
@@ -206,7 +183,6 @@ proof fn lone_write_goes_last(entries: [Entry], write: Write, lone: Patch) {
   }
 
   same_changes_are_equal(patch_of([lone_entry(write)]), lone)
-  group_goes_between(entries, [lone_entry(write)], [])
   none_overlap(entries, lone)
 }
 
@@ -247,9 +223,4 @@ pub proof fn next_boundary(backlog: Backlog, low: Size, high: Size) {
   require every at in low + 1..high { not backlog.is_boundary(at) }
   claim backlog.groups_before(high) == backlog.groups_before(low) + 1
   claim backlog.groups_before(high) <= backlog.groups().size
-
-  entries = backlog.entries[..backlog.size]
-  splits_at(entries, high)
-  splits_at(entries[..high], low)
-  one_group(entries[low..high])
 }

@@ -15,6 +15,11 @@ spec fn can_split(axis: Axis, cells: Bitmap) -> Bool {
     and every cell in memory_size..bitmap_size { not holds(cells, axis.convert(cell)) }
 }
 
+proof fn stays_in_memory(axis: Axis, cells: Bitmap, position: Position) {
+  require can_split(axis, cells), holds(cells, position)
+  claim axis.convert(axis.convert(position)) == position and axis.convert(position) < memory_size
+}
+
 // What's left of a stack of bursts after one of this length is taken.
 spec fn below(stack: [Burst], length: Int) -> [Burst] {
   stack[..max(stack.size - max(length, 1), 0)]
@@ -137,10 +142,6 @@ proof fn opening_grows(
       and after.cycles == before.cycles + cost.per_cell)
 
   claim after.extends(kind, address, stack, values, costs)
-
-  unfold before.opens(kind, following, stack, values, costs)
-  unfold after.extends(kind, address, stack, values, costs)
-  cases kind
 }
 
 proof fn burst_is_pushed(
@@ -157,9 +158,6 @@ proof fn burst_is_pushed(
   claim every cell: Address {
     covers(stack + [burst], cell) == (cell == burst.address or covers(stack, cell))
   }
-
-  unfold opening.extends(burst.kind, burst.address, stack, values, costs)
-  prove below(stack + [burst], burst.count) == stack[..stack.size + 1 - burst.count]
 }
 
 proof fn opening_is_kept(
@@ -176,8 +174,4 @@ proof fn opening_is_kept(
   }
 
   claim opening.opens(kind, burst.address, stack + [burst], values, costs)
-
-  unfold opening.extends(kind, burst.address, stack, values, costs)
-  unfold opening.opens(kind, burst.address, stack + [burst], values, costs)
-  prove below(stack + [burst], opening.count) == stack[..stack.size + 1 - opening.count]
 }
