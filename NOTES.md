@@ -5,13 +5,14 @@
 - **May a small group jump ahead of a large one that doesn't fit?** Here it may not. A frame takes groups from the front of the queue, so small writes can't starve a large group, at the price of some idle cycles.
 - **What if a write supersedes only part of a group?** Dropping that part would show the rest of the group without it. So the two become one group if that fits in a pause, and otherwise both are kept whole.
 - **When is a group "too large ever to fit"?** Here, when it has more cells than the queue holds, or the commands chosen for it alone are over the budget. Those aren't always the cheapest possible, so a tangled group just over the budget is refused even if a full search could have squeezed it in.
+- **Should a patience of 1 be allowed?** It warns as soon as a frame carries anything over, even from one burst, so rule 6 only holds in full from 2 up. Here it's allowed, as a game that asks for it wants to hear of every carry-over.
 
 ## Rules that must always hold
 1. A frame's commands never take more cycles than the budget.
 2. Writes that I group together appear in the same frame. The player never sees half of a group.
 3. A group that could never fit is refused, and a refusal changes nothing that was waiting.
 4. Once the queue is drained, video memory is what it would be if I had made every accepted write in order.
-5. The queue never gets stuck. Every frame sends at least the group at the front, and later writes never push mine back in line. They can make a group ahead of mine larger, so I'm promised a frame for each group in line, and no sooner.
+5. The queue never gets stuck. Every frame sends at least the group at the front, and later writes never push mine back in line. They can make a group ahead of mine larger, and so delay mine, but I wait at most one frame for each group that was in line once mine was accepted, counting mine.
 6. I'm warned when the backlog keeps growing, and not for one burst that's draining.
 7. The queue takes a few hundred bytes, and never uses the heap.
 

@@ -70,18 +70,32 @@ A queue is 520 bytes and a frame is 512. A call also uses several KB of stack. O
 
 ## What's proved
 
-These hold for every call that returns, with any budget and costs:
+These hold with any budget and costs, after any calls in any order. The claims about one call are in vblank.stet, and those about a whole game are in proved.stet.
 
-- A frame's bytes never cost more than the budget, and `frame.cycles` is their exact cost.
-- A frame is encoded from exactly the writes that it takes off the front of the queue. It never stops inside a stored group, and leaves the rest as they were. Storing the groups and encoding the writes are only tested.
-- A group is refused if it's over the capacity, or if the commands chosen for it are over the budget. An empty queue accepts any other group. Counting its cells and choosing its commands are only tested.
-- A refusal leaves the waiting writes as they were.
-- A frame that empties the queue never warns. The rule for warnings always fires on a backlog that grows for `patience` frames in a row, though how the queue feeds that rule is only tested.
+- **Budget.** A frame's bytes never cost more than the budget, and `frame.cycles` is their exact cost.
+- **Groups.** After every frame, video memory is what you'd get by making some of the accepted groups, each one whole, in the order that they were accepted. So no frame shows part of a group, even after merging.
+- **Order.** A queue can always be drained, and video memory then equals the result of making every accepted write in order.
+- **Waiting.** A group is on the screen within one frame for each group in line once it's accepted, whatever is written later. That's at most `backlog()` frames, and at most 120.
+- **Frames.** A frame takes whole groups from the front: all of them if they fit, and otherwise at least one, up to a point where one more wouldn't fit. Its commands write just those groups' cells, and are empty if nothing was waiting. `frame.backlog` is the number of writes that are left.
+- **Refusals.** `write` and `write_group` follow one rule. A group is refused if it has over 120 cells, if the commands chosen for it are over the budget, or if there's no room for it after merging, and otherwise it's accepted. A refusal gives the right reason and number, and leaves the waiting writes as they were. `:full` never happens while the backlog and the group's cells add up to 120 or less.
+- **Commands.** They're whole, stay inside video memory, and never cost more than a `horizontal_run` for each cell would. `apply` and `iter` read them as the console does.
+- **Warnings.** A frame warns if the backlog has grown for `patience` frames in a row. It doesn't warn unless, since a frame last emptied the queue, at least `patience` frames have seen the backlog grow or a write refused as `:full`. So with a patience of 2 or more, one burst into an idle queue never warns.
+- **Safety.** No call panics or runs forever, given arguments of the right types. The compiler also checks that a queue never uses the heap.
 
-The compiler also checks that a queue never uses the heap.
+The proofs stop at src/console.stet, which says what the console does with a list's bytes and what it charges. They also assume that you run every frame, in order, and that nothing else writes to video memory.
 
 ## What's only tested
 
-Generated games (tests/rules.tests) run each frame's bytes on a separate, plain console. They check that drained memory equals making every accepted write in order, that no frame shows part of a group, even after merging, and that no write is starved. Other tests check that the commands write exactly the right cells, and cost no more than the best that rows alone or columns alone could do. The other rules for the warning are tested on examples.
+- **That the commands are cheap.** They cost no more than the best that rows alone or columns alone could do. So "too large" is proved only in terms of the commands that were chosen.
+- **That a frame never writes a cell twice.**
+- **The rest of the warning:** counting new peaks, and clearing at half the peak.
+- **The sizes** of a queue and a frame, and **the addresses** that `Write.tile` and `Write.color` give.
+- **That `stet add` reports no guard or loop** that isn't proved (test/importer.sh).
 
-Some indexes and sums are checked at run time. So a column, row or palette slot that's out of range panics. Test one that may be off the map with `Column.of(x)`, `Row.of(y)` or `PaletteSlot.of(n)`.
+Generated games also check the proved rules again, by running each frame's bytes on a separate, plain console. Those in tests/rules.tests watch the screen, and those in tests/model.tests compare the queue with a plain list of groups. Nothing checks the timings or the use of the stack.
+
+## What's checked at run time
+
+A column, row, palette slot, address or patience that's out of range panics in your own code, where it's passed. Test one that may be off the map with `Column.of(x)`, `Row.of(y)` or `PaletteSlot.of(n)`.
+
+Some of the package's indexes and sums keep their checks, though its proofs show that they never fail. A program that says `must not panic` isn't given those proofs, and is refused. Put `claim never panics` on your function that uses the queue instead, which does use them.
