@@ -196,6 +196,39 @@ test "frames warn when the queue keeps turning writes away, though it can't grow
   expect queue.next_frame().is_falling_behind
 }
 
+// Plays a game that writes to this many new cells in each frame, of which a pause sends 18. Marks
+// each frame that warns with a "!".
+fn warnings_for(loads: [Size]) -> Text {
+  var queue = Queue.new(), written = 0, marks = ""
+  for load in loads {
+    for _ in 0..load {
+      _ = queue.write(Write { address: u16(written % 330 * 3), value: '*' }) catch :full {}
+      written += 1
+    }
+
+    marks.push(if queue.next_frame().is_falling_behind { '!' } else { '.' })
+  }
+
+  marks
+}
+
+test "frames warn when each burst leaves more behind than the last" {
+  // The backlog is 55, 37, 19, 1, and then 56, 38, 20, 2, and so on.
+  loads = List<Size>.filled_by(20, frame => if frame % 4 == 0 { 73 } else { 0 })
+  expect warnings_for(loads) == "............!!..!!.."
+}
+
+test "frames warn when each burst overflows a queue that never empties" {
+  // The backlog is 102, 84, 66, 48, 30, over and over.
+  loads = List<Size>.filled_by(20, frame => if frame % 5 == 0 { 130 } else { 0 })
+  expect warnings_for(loads) == "...............!!!.."
+}
+
+test "frames warn of slow growth after a larger burst" {
+  // The backlog is 102, 84, 66, and then 67, 67, 68, 68, and so on.
+  expect warnings_for([120, 0, 0, 19, 18, 19, 18, 19, 18, 19]) == ".......!!!"
+}
+
 test "the shortcut for one write does what a group of one does" (blocks: List<Block>, budget: u8) {
   var fast = Queue.new(Options { budget })
   for block in blocks {
