@@ -91,6 +91,8 @@ pub type Watcher {
   was_full: Bool = false,  // Whether a write has been turned away since the last frame.
   growing_frames: Size = 0,  // How many frames in a row have carried over more than the one before.
   strained_frames: Size = 0,  // How many have grown or been full, since one emptied the queue.
+  full_frames: Size = 0,  // How many have been full, since one emptied the queue.
+  rises: List<Size> = [],  // Each backlog that a frame grew from, and none has been back down to.
 }
   claim @queue.trend().last == @last_backlog and @queue.trend().has_overflowed == @was_full
   claim @queue.trend().streak >= min(@growing_frames, @queue.options.patience)
@@ -116,6 +118,13 @@ pub fn Watcher.next_frame(edit self) -> Frame {
   claim if @growing_frames >= @queue.options.patience { result.is_falling_behind }
   claim if @strained_frames < @queue.options.patience { not result.is_falling_behind }
 
+  // So does a game that keeps losing ground, however unevenly, or that keeps being turned away.
+  claim if @growing_frames > 0 and @rises.size >= @queue.options.patience {
+    result.is_falling_behind
+  }
+
+  claim if old @was_full and @full_frames >= @queue.options.patience { result.is_falling_behind }
+
   frame = @queue.next_frame()
   has_grown = frame.backlog > @last_backlog
   @growing_frames = if has_grown { @growing_frames + 1 } else { 0 }
@@ -125,6 +134,9 @@ pub fn Watcher.next_frame(edit self) -> Frame {
     @strained_frames + Int(has_grown or @was_full)
   }
 
+  @full_frames = if frame.backlog == 0 { 0 } else { @full_frames + Int(@was_full) }
+  @rises.push(@last_backlog)
+  @rises.retain(start => start < frame.backlog)
   (@last_backlog, @was_full) = (frame.backlog, false)
   frame
 }

@@ -25,3 +25,21 @@ test "bursts that drain and a level backlog aren't reported" {
 test "a warning lasts until the backlog is down to half its peak" {
   expect warnings([20, 30, 40, 30, 21, 20, 21]) == "..!!!.."
 }
+
+type Low = u8 where it <= 100
+type Gain = u8 where 1 <= it <= 5
+
+test "any round of frames that keeps ending higher is reported, whatever came before" (
+  earlier: List<Low>,
+  first: Low,
+  rest: List<Low>,
+  gain: Gain,
+) {
+  round = [first] + rest
+  var backlogs: List<u8> = earlier.map(backlog => u8(backlog))
+  for done in 0..4 {
+    for backlog in round { backlogs.push(backlog + u8(done) * gain) }
+  }
+
+  expect warnings(backlogs).last_bytes(round.size).contains("!")
+}
