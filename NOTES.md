@@ -13,7 +13,7 @@
 3. A group that could never fit is refused, and a refusal changes nothing that was waiting.
 4. Once the queue is drained, video memory is what it would be if I had made every accepted write in order.
 5. The queue never gets stuck. Every frame sends at least the group at the front, and later writes never push mine back in line. They can make a group ahead of mine larger, and so delay mine, but I wait at most one frame for each group that was in line once mine was accepted, counting mine.
-6. I'm warned when the backlog keeps growing, and not for one burst that's draining.
+6. I'm warned when the backlog keeps growing, however slowly or unevenly, and not for one burst that's draining.
 7. The queue takes a few hundred bytes, and never uses the heap.
 
 ## Other rules

@@ -62,11 +62,14 @@ A command may carry on into the next row, or from the map into the palette. To c
 - **What's dropped.** A group that shares cells with a waiting one merges with it and takes its place in line, so it can appear before writes that were made in between. If together they'd be too large, both are kept whole. A frame never writes a cell twice.
 - **How long a write waits.** At most one frame for each group that's waiting once it's accepted, counting its own. That's never more than `backlog()` frames, or 120. It's usually far fewer, but don't count on that: a later group can merge with one that's ahead, and so take up a pause that the write would have shared.
 - **How it's joined.** It tries all rows, all columns, and each cell along its longer line. It finds the best split of each into runs and fills, and takes the cheapest.
-- **When it warns.** The warning starts once the backlog has grown for `patience` frames in a row, or has reached that many new peaks. A frame in which the queue was too full for a write counts as a new peak. The warning and both counts are cleared when the backlog is down to half its peak.
+- **When it warns.** A frame starts the warning if it adds to one of these counts, and that count is then at least `patience`. The warning lasts until the backlog is down to half its peak.
+  - *Rises:* frames that carried over more than the one before. Each counts until the backlog is back down to where that rise started.
+  - *Full frames:* frames in which a write was refused as `:full`. They count until a frame empties the queue.
+  - *New peaks* of the backlog, with a full frame taken as one. They count until the backlog is down to half its peak.
 
 ## Size and speed
 
-A queue is 520 bytes and a frame is 512. A call also uses several KB of stack. On one x86-64 core, the best times in bench/main.stet are about 30 ns for a single write, 2 µs to write and send an ordinary frame, and 11 µs to pick a frame from a full queue.
+A queue is 536 bytes and a frame is 512. A call also uses several KB of stack. On one x86-64 core, the best times in bench/main.stet are about 30 ns for a single write, 2 µs to write and send an ordinary frame, and 11 µs to pick a frame from a full queue.
 
 ## What's proved
 
@@ -79,7 +82,7 @@ These hold with any budget and costs, after any calls in any order. The claims a
 - **Frames.** A frame takes whole groups from the front: all of them if they fit, and otherwise at least one, up to a point where one more wouldn't fit. Its commands write just those groups' cells, and are empty if nothing was waiting. `frame.backlog` is the number of writes that are left.
 - **Refusals.** `write` and `write_group` follow one rule. A group is refused if it has over 120 cells, if the commands chosen for it are over the budget, or if there's no room for it after merging, and otherwise it's accepted. A refusal gives the right reason and number, and leaves the waiting writes as they were. `:full` never happens while the backlog and the group's cells add up to 120 or less.
 - **Commands.** They're whole, stay inside video memory, and never cost more than a `horizontal_run` for each cell would. `apply` and `iter` read them as the console does.
-- **Warnings.** A frame warns if the backlog has grown for `patience` frames in a row. It doesn't warn unless, since a frame last emptied the queue, at least `patience` frames have seen the backlog grow or a write refused as `:full`. So with a patience of 2 or more, one burst into an idle queue never warns.
+- **Warnings.** A frame warns if it's a rise and `patience` rises still count, or if it's a full frame and `patience` of those still count. So a backlog that keeps gaining gets a warning, whether the growth is steady, slow or uneven. A frame doesn't warn unless, since a frame last emptied the queue, at least `patience` frames have been rises or full. So with a patience of 2 or more, what's written to an idle queue between two frames never warns by itself.
 - **Safety.** No call panics or runs forever, given arguments of the right types. The compiler also checks that a queue never uses the heap.
 
 The proofs stop at src/console.stet, which says what the console does with a list's bytes and what it charges. They also assume that you run every frame, in order, and that nothing else writes to video memory.
@@ -88,7 +91,7 @@ The proofs stop at src/console.stet, which says what the console does with a lis
 
 - **That the commands are cheap.** They cost no more than the best that rows alone or columns alone could do. So "too large" is proved only in terms of the commands that were chosen.
 - **That a frame never writes a cell twice.**
-- **The rest of the warning:** counting new peaks, and clearing at half the peak.
+- **The rest of the warning:** counting new peaks, and that it lasts until half the peak and then ends.
 - **The sizes** of a queue and a frame, and **the addresses** that `Write.tile` and `Write.color` give.
 - **That `stet add` reports no guard or loop** that isn't proved (test/importer.sh).
 

@@ -94,8 +94,9 @@ pub type Watcher {
   full_frames: Size = 0,  // How many have been full, since one emptied the queue.
   rises: List<Size> = [],  // Each backlog that a frame grew from, and none has been back down to.
 }
-  claim @queue.trend().last == @last_backlog and @queue.trend().has_overflowed == @was_full
-  claim @queue.trend().streak >= min(@growing_frames, @queue.options.patience)
+  claim @queue.trend().rises.level == @last_backlog and @queue.trend().has_overflowed == @was_full
+  claim @queue.trend().rises.list() == @rises and @rises.size >= @growing_frames
+  claim @queue.trend().full_frames >= min(@full_frames, @queue.options.patience)
   claim @queue.trend().growth() <= @strained_frames
   claim if @queue.trend().is_warning { @strained_frames >= @queue.options.patience }
 

@@ -48,7 +48,7 @@ pub data Frame {
   is_falling_behind: Bool,  // A warning that the backlog keeps growing.
 }
 
-// A plain value of 520 bytes, with nothing on the heap.
+// A plain value of 536 bytes, with nothing on the heap.
 pub type Queue { pub readonly options: Options, waiting: Backlog, growth: Trend }
   // No group is ever too large to send, so the queue can't get stuck.
   claim all_fit(@waiting.groups(), @options)
