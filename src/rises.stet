@@ -42,18 +42,16 @@ fn set(edit bits: Bits, level: Int, is_start: Bool) {
 
 pub fn Rises.new() -> Rises { Rises {} }
 
+// Follows the backlog to a new level. Going up starts a rise, and going down ends those it undoes.
 pub fn Rises.move_to(edit self, level: Level) {
   claim @level == level
   claim @list() == ((old self).list() + [old @level]).filter(start => start < level)
 
   for passed in Int(@level)..level {
-    invariant @level == old @level
     invariant listed(@starts, passed)
       == (old self).list() + if passed > @level { [@level] } else { [] }
 
-    spec before = @starts
     set(edit @starts, passed, passed == @level)
-    proof same_bits_below(before, @starts, passed)
   }
 
   proof if level <= @level { lower_part(@starts, level, @level) }
@@ -64,21 +62,9 @@ pub fn Rises.count(self) -> Int {
   claim result == @list().size
 
   var count = 0
-  for level in 0..Int(@level) {
-    invariant count == listed(@starts, level).size and count <= level
-
-    count += Int(has(@starts, level))
-  }
+  for level in 0..Int(@level) { count += Int(has(@starts, level)) }
 
   count
-}
-
-proof fn same_bits_below(a: Bits, b: Bits, end: Int) {
-  require 0 <= end <= capacity, every level in 0..end { has(a, level) == has(b, level) }
-  decreases end
-  claim listed(a, end) == listed(b, end)
-
-  if end > 0 { same_bits_below(a, b, end - 1) }
 }
 
 proof fn lower_part(bits: Bits, level: Int, end: Int) {
