@@ -59,9 +59,9 @@ A command may carry on into the next row, or from the map into the palette. To c
 ## How it decides
 
 - **What's sent.** A frame has everything, if that fits. Otherwise it has groups from the front of the queue, up to a point where one more wouldn't fit.
-- **What's dropped.** A group that shares cells with a waiting one merges with it and takes its place in line, so it can appear before writes that were made in between. If together they'd be too large, both are kept whole. A frame never writes a cell twice.
+- **What's dropped.** A new group merges with the last waiting group that it shares a cell with, and takes its place in line, so it can appear before writes that were made in between. It goes on toward the front in the same way, until a merge would be too large. Then both are kept whole, and so is every group further ahead, even one that's wholly superseded. A frame never writes a cell twice.
 - **How long a write waits.** At most one frame for each group that's waiting once it's accepted, counting its own. That's never more than `backlog()` frames, or 120. It's usually far fewer, but don't count on that: a later group can merge with one that's ahead, and so take up a pause that the write would have shared.
-- **How it's joined.** It tries all rows, all columns, and each cell along its longer line. It finds the best split of each into runs and fills, and takes the cheapest.
+- **How it's joined.** It tries all rows, all columns, and each cell along its longer line. It finds the best split of each into runs and fills, and takes the cheapest. One choice covers the whole group or frame, so two shapes can cost more together than apart.
 - **When it warns.** A frame starts the warning if it adds to one of these counts, and that count is then at least `patience`. The warning lasts until the backlog is down to half its peak.
   - *Rises:* frames that carried over more than the one before. Each counts until the backlog is back down to where that rise started.
   - *Full frames:* frames in which a write was refused as `:full`. They count until a frame empties the queue.
@@ -69,7 +69,7 @@ A command may carry on into the next row, or from the map into the palette. To c
 
 ## Size and speed
 
-A queue is 536 bytes and a frame is 512. A call also uses several KB of stack. On one x86-64 core, the best times in bench/main.stet are about 30 ns for a single write, 2 µs to write and send an ordinary frame, and 11 µs to pick a frame from a full queue.
+A queue is 536 bytes and a frame is 512. A call also uses up to about 11 KB of stack. On one x86-64 core, the best times in bench/main.stet are about 30 ns for a single write, 2 µs to write and send an ordinary frame, and 11 µs to pick a frame from a full queue.
 
 ## What's proved
 
@@ -89,7 +89,7 @@ The proofs stop at src/console.stet, which says what the console does with a lis
 
 ## What's only tested
 
-- **That the commands are cheap.** They cost no more than the best that rows alone or columns alone could do. So "too large" is proved only in terms of the commands that were chosen.
+- **That the commands are cheap.** They cost no more than the best that rows alone or columns alone could do. So "too large" is proved only in terms of the commands that were chosen, and a group can be refused that other commands would fit in a pause.
 - **That a frame never writes a cell twice.**
 - **The rest of the warning:** counting new peaks, and that it lasts until half the peak and then ends.
 - **The sizes** of a queue and a frame, and **the addresses** that `Write.tile` and `Write.color` give.
