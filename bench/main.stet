@@ -38,6 +38,8 @@ fn main() {
   column = timing.inputs([List.filled_by(28, i => Write.tile(7, 2 + i, u8(i / 9)))])
   scattered = timing.inputs([spaced(7)])
   full = timing.inputs([queue_of(spaced(1)), queue_of(spaced(7))])
+  full_of_scattered = timing.inputs([queue_of(spaced(7))])
+  unlimited = Queue.new(Options { budget: u32.max_value() })
   roomy = timing.inputs([queue_of(spaced(1), Options { budget: 2000 })])
   cover = spaced(1)
 
@@ -45,6 +47,8 @@ fn main() {
     bench.time("write and send an ordinary frame", column, ordinary_frame)
     bench.time("120 single writes", scattered, writes => queue_of(writes).backlog())
     bench.time("a frame from a full queue", full, queue => first_frame(queue))
+    bench.time("a frame from 120 scattered cells", full_of_scattered, queue => first_frame(queue))
+    bench.time("a group of 120 scattered cells", scattered, group => with_group(unlimited, group))
     bench.time("a group that supersedes 120 writes", roomy, queue => with_group(queue, cover))
   })
 
