@@ -1,0 +1,92 @@
+// Shapes that don't touch are priced one by one, wherever the queue needs a price.
+
+import vblank { Options, Queue, Write }
+import ../src/drawing { across, describe }
+
+fn stripes(left: Int, top: Int, side: Size) -> List<Write> {
+  List.filled_by(side * side, i => Write.tile(left + i % side, top + i / side, u8(left + i % side)))
+}
+
+// Alone, the gate takes 434 cycles by columns, and the label takes 104 by rows.
+fn gate() -> List<Write> { stripes(2, 2, 7) }
+fn label(column: Int = 2, row: Int = 20) -> List<Write> { across(column, row, "ABCDEFGHIJ") }
+
+// The cycles of the one frame that sends a group.
+fn cycles_to_send(group: [Write]) -> Int {
+  var queue = Queue.new()
+  queue.write_group(group)
+  frame = queue.next_frame()
+  expect frame.backlog == 0
+  frame.cycles
+}
+
+test "a gate and its label are sent together, each along its own axis" {
+  var queue = Queue.new()
+  queue.write_group(gate() + label())
+  expect queue.backlog() == 59
+
+  frame = queue.next_frame()
+  expect frame.cycles == 538 and frame.backlog == 0
+  bursts = frame.commands.iter().map(command => "{command.kind.name} {command.count}")
+  expect bursts == ["horizontal_run 10"] + List<Text>.filled(7, "vertical_fill 7")
+}
+
+test "a group is accepted or refused by the sum of its shapes" {
+  var enough = Queue.new(Options { budget: 538 }), short = Queue.new(Options { budget: 537 })
+  expect enough.write_group(gate() + label()) succeeds
+  expect short.write_group(gate() + label()) fails :over_budget(538)
+  expect short.backlog() == 0
+}
+
+test "a frame doesn't carry over a shape that it has room for" {
+  var queue = Queue.new()
+  queue.write_group(gate())
+  queue.write_group(label())
+  frame = queue.next_frame()
+  expect frame.cycles == 538 and frame.backlog == 0
+}
+
+test "groups merge if the sum of their shapes fits" {
+  var queue = Queue.new()
+  queue.write_group(gate() + [Write.tile(2, 20, 63)])
+  queue.write_group(label())
+  expect queue.backlog() == 59
+
+  frame = queue.next_frame()
+  expect frame.cycles == 538 and frame.backlog == 0
+  expect frame.commands.iter().all(command => not command.values.has(63))
+}
+
+test "a shape carries on from the end of a row to the start of the next" {
+  var queue = Queue.new()
+  end_of_row = [Write.tile(30, 12, 1), Write.tile(31, 12, 2)]
+  start_of_next = [Write.tile(0, 13, 3), Write.tile(1, 13, 4)]
+  queue.write_group(gate() + label() + end_of_row + start_of_next)
+
+  frame = queue.next_frame()
+  expect frame.cycles == 594
+  expect frame.commands.iter().any(command => {
+    command.kind is :horizontal_run and command.address == 414 and command.values == [1, 2, 3, 4]
+  })
+}
+
+test "a border still uses both axes beside a shape that goes by columns" {
+  var border = List<Write>()
+  for column in 2..=29 {
+    border += [Write.tile(column, 20, 1), Write.tile(column, 25, 1)]
+  }
+
+  for row in 21..=24 { border += [Write.tile(2, row, 2), Write.tile(29, row, 2)] }
+  small_gate = stripes(2, 2, 4)
+
+  expect cycles_to_send(border) == 384 and cycles_to_send(small_gate) == 200
+  expect cycles_to_send(border + small_gate) == 584
+}
+
+test "shapes that meet only at a corner don't touch" {
+  expect cycles_to_send(gate() + label(9, 9)) == 538
+}
+
+test "a gate and a label that touch are priced as one shape" {
+  expect cycles_to_send(gate() + label(9, 8)) fails :over_budget(640)
+}
