@@ -11,6 +11,8 @@ None.
 5. The queue never gets stuck. Every frame sends at least the group at the front, and later writes never push mine back in line. They can make a group ahead of mine larger, and so delay mine, but I wait at most one frame for each group that was in line once mine was accepted, counting mine.
 6. I'm warned when the backlog keeps growing, however slowly or unevenly. With a patience of 2 and up, I'm not warned for one burst that's draining.
 7. The queue takes a few hundred bytes, and never uses the heap.
+8. Shapes that don't touch never cost more together than apart, with any table of costs.
+9. No set of cells costs more than it would all by rows, all by columns, or with each cell along its longer line.
 
 ## Other rules
 - The console has a map of 32 by 30 tiles and then 32 palette colors, at a byte each, and the pictures of the tiles are in ROM. Its budget and costs are those in README.md, unless a game gives its own.

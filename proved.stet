@@ -2,9 +2,10 @@
 // number of them in any order. The package's users can't import this file.
 
 import ./src/history { Accepted, after_arrival, after_frame, explains, replayed }
-import ./src/patch { Patch }
+import ./src/limits { cycles_alone }
+import ./src/patch { Patch, overlaid }
 import ./src/video { last_value }
-import ./vblank { Address, Frame, Memory, Options, Queue, Write }
+import ./vblank { Address, Costs, Frame, Memory, Options, Queue, Write, capacity }
 
 pub type Game {
   queue: Queue,
@@ -140,4 +141,14 @@ pub fn Watcher.next_frame(edit self) -> Frame {
   @rises.retain(start => start < frame.backlog)
   (@last_backlog, @was_full) = (frame.backlog, false)
   frame
+}
+
+// Rule 8. Two sets of cells that don't touch cost together just what they cost apart.
+pub proof fn separate_shapes_add_up(a: Patch, b: Patch, costs: Costs) {
+  require a.size <= capacity, b.size <= capacity, overlaid(a, b).size <= capacity
+  require every x: Address, y: Address {
+    if a.get(x) is not none and b.get(y) is not none { x - y is not (-32 | -1 | 0 | 1 | 32) }
+  }
+
+  claim cycles_alone(overlaid(a, b), costs) == cycles_alone(a, costs) + cycles_alone(b, costs)
 }

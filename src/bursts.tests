@@ -1,3 +1,5 @@
+import random
+import ../tests/games { random_costs }
 import ./drawing { Block, across, describe, down, play }
 import ./video { Write }
 
@@ -100,4 +102,94 @@ test "commands are exact, and cost no more than the best on either axis" (
   expect list.cycles(costs) == played.cycles
   expect played.cycles <= plain_least_cycles(cells, 1, costs.horizontal_run, costs.horizontal_fill)
   expect played.cycles <= plain_least_cycles(cells, 32, costs.vertical_run, costs.vertical_fill)
+}
+
+type Cells = Map<Int, u8>
+
+fn plain_shapes(cells: Cells) -> List<Cells> {
+  var shapes = List<Cells>()
+  for address, value in cells {
+    var joined = Cells.of_pairs([(address, value)]), apart = List<Cells>()
+    for shape in take shapes {
+      if [-32, -1, 1, 32].any(distance => shape.has(address + distance)) {
+        for other, its_value in shape { joined[other] = its_value }
+      } else {
+        apart.push(shape)
+      }
+    }
+
+    apart.push(joined)
+    shapes = apart
+  }
+
+  shapes
+}
+
+// The length of a cell's unbroken line, within its own row or column.
+fn plain_line_length(cells: Cells, address: Int, stride: Int) -> Int {
+  var length = 1
+  for step in [-stride, stride] {
+    var at = address + step
+    while cells.has(at) and (stride == 32 or at / 32 == address / 32) {
+      (length, at) = (length + 1, at + step)
+    }
+  }
+
+  length
+}
+
+// The least of all rows, all columns, and each cell along its longer line.
+fn plain_cycles_as_one(cells: Cells, costs: Costs) -> Int {
+  var wide = Cells(), tall = Cells()
+  for address, value in cells {
+    is_tall = plain_line_length(cells, address, 32) > plain_line_length(cells, address, 1)
+    if is_tall { tall[address] = value } else { wide[address] = value }
+  }
+
+  by_rows = plain_least_cycles(cells, 1, costs.horizontal_run, costs.horizontal_fill)
+  by_columns = plain_least_cycles(cells, 32, costs.vertical_run, costs.vertical_fill)
+  by_both = plain_least_cycles(wide, 1, costs.horizontal_run, costs.horizontal_fill)
+    + plain_least_cycles(tall, 32, costs.vertical_run, costs.vertical_fill)
+  min(min(by_rows, by_columns), by_both)
+}
+
+fn cycles_of(cells: Cells, costs: Costs) -> Int {
+  patch = Patch.of(cells.map((address, value) => Write { address: u16(address), value }))
+  play(encode(patch, costs).bytes(), costs).cycles
+}
+
+fn expect_priced_by_shape(cells: Cells, costs: Costs) {
+  shapes = plain_shapes(cells)
+  for shape in shapes {
+    expect cycles_of(shape, costs) == plain_cycles_as_one(shape, costs)
+  }
+
+  expect cycles_of(cells, costs) == shapes.sum(shape => cycles_of(shape, costs))
+  expect cycles_of(cells, costs) <= plain_cycles_as_one(cells, costs)
+}
+
+test "blocks anywhere in memory cost the sum of their shapes" (
+  blocks: List<(Block, Address)>,
+  custom: Costs?,
+) {
+  var cells = Cells()
+  for (block, shift) in blocks {
+    for write in block.writes() {
+      if cells.size < capacity { cells[(write.address + shift) % memory_size] = write.value }
+    }
+  }
+
+  expect_priced_by_shape(cells, custom else Costs {})
+}
+
+// Blocks seldom make ragged shapes or ones that nearly touch, and generated costs are seldom close.
+test "a crowd of ragged shapes costs the sum of them" (seed: u64) {
+  var rng = random.new(seed), cells = Cells()
+  (corner, width, height) = (rng.below(memory_size), 1 + rng.below(32), 1 + rng.below(16))
+  for _ in 0..capacity {
+    address = (corner + rng.below(height) * 32 + rng.below(width)) % memory_size
+    cells[address] = u8(rng.below(2))
+  }
+
+  expect_priced_by_shape(cells, random_costs(edit rng))
 }
