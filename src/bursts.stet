@@ -8,6 +8,7 @@ import ./bitmap { Bitmap, Position, Walk, bitmap_size, count, holds, transposed 
 import ./commands { CommandList, Cost, Costs, Kind, capacity }
 import ./console { cycles_to_run, is_in_burst, price, value_written }
 import ./patch { Patch }
+import ./shapes { Shapes, find_shapes }
 import ./video { Address, Memory, columns, memory_size }
 
 // The step is the distance between the addresses of two neighbors.
@@ -24,11 +25,15 @@ fn Axis.convert(self, position: Position) -> Position {
 // A choice of axis for each cell. The horizontal ones are by row, and the vertical ones by column.
 data Layout { horizontal: Bitmap, vertical: Bitmap }
 
+// The ways to lay out a shape. With `longer_lines`, each cell goes to the axis on which its
+// unbroken line of cells is longer.
+type Strategy = rows | columns | longer_lines
+
 // A command without its values.
 data Burst { kind: Kind = :horizontal_run, address: Address = 0, count: u8 = 1 } where count >= 1
 
-// Returns commands that write each cell of the patch once, and no other cell. They're the cheapest
-// of three layouts, so some other choice of axes may be cheaper still.
+// Returns commands that write each cell of the patch once, and no other cell. Each shape is laid
+// out by the cheapest of three strategies, so some other choice of axes may be cheaper still.
 pub fn encode(patch: Patch, costs: Costs) -> CommandList {
   require patch.size <= capacity
   claim every cell: Address { value_written(result.bytes(), cell) == patch.get(cell) }
@@ -39,35 +44,77 @@ pub fn encode(patch: Patch, costs: Costs) -> CommandList {
   // Joining is never worse than a command for each cell.
   claim cycles_to_run(result.bytes(), costs) <= patch.size * price(costs.horizontal_run, 1)
 
-  layouts = [
-    Layout { horizontal: patch.by_row, vertical: bitmap.empty() },
-    Layout { horizontal: bitmap.empty(), vertical: patch.by_column },
-    along_longer_lines(patch),
-  ]
-  var cheapest = 0, least = Int.max_value()
-  for index, layout in layouts {
-    invariant 0 <= cheapest < 3
-    invariant if index == 0 {
-      least == Int.max_value()
-    } else {
-      least == layouts[cheapest].cycles(patch.values, costs)
-    }
-
-    invariant if index > 0 { least <= patch.size * price(costs.horizontal_run, 1) }
-
-    cycles = layout.cycles(patch.values, costs)
-    if cycles < least { (cheapest, least) = (index, cycles) }
-  }
-
-  chosen = layouts[cheapest]
+  chosen = cheapest_layout(patch, costs)
   var list = CommandList.new()
   add_bursts(edit list, split(:horizontal, chosen.horizontal, patch.values, costs), patch.values)
   add_bursts(edit list, split(:vertical, chosen.vertical, patch.values, costs), patch.values)
   list
 }
 
-// Gives each cell to the axis on which its unbroken line of cells is longer.
-fn along_longer_lines(patch: Patch) -> Layout {
+// No command reaches from one shape to another, so a shape's price doesn't depend on how the others
+// are laid out. Each strategy is therefore tried just once, on all the shapes at the same time.
+fn cheapest_layout(patch: Patch, costs: Costs) -> Layout {
+  proved require patch.size <= capacity
+  claim result.divides(patch)
+
+  shapes = find_shapes(patch)
+  by_rows = cycles_by_shape(:rows, patch, shapes, costs)
+  by_columns = cycles_by_shape(:columns, patch, shapes, costs)
+  by_longer_lines = cycles_by_shape(:longer_lines, patch, shapes, costs)
+  Layout.of(patch, cell => {
+    shape = shapes[cell]
+    cheapest(by_rows[shape], by_columns[shape], by_longer_lines[shape]).is_vertical(patch, cell)
+  })
+}
+
+fn cheapest(by_rows: Int, by_columns: Int, by_longer_lines: Int) -> Strategy {
+  if by_rows <= min(by_columns, by_longer_lines) { return :rows }
+  if by_columns <= by_longer_lines { :columns } else { :longer_lines }
+}
+
+// What each shape costs with this strategy, by the shape's number.
+fn cycles_by_shape(
+  strategy: Strategy,
+  patch: Patch,
+  shapes: Shapes,
+  costs: Costs,
+) -> [Int; capacity] {
+  proved require patch.size <= capacity
+
+  layout = strategy.layout(patch)
+  var totals: [Int; capacity] = [0; capacity]
+  add_shares(edit totals, split(:horizontal, layout.horizontal, patch.values, costs), shapes)
+  add_shares(edit totals, split(:vertical, layout.vertical, patch.values, costs), shapes)
+  totals
+}
+
+fn add_shares(edit totals: [Int; capacity], plan: Split, shapes: Shapes) {
+  proved require every total in totals { 0 <= total <= capacity << 32 }
+
+  for at in 0..plan.size { totals[shapes[plan.bursts[at].address]] += plan.shares[at] }
+}
+
+fn Strategy.is_vertical(self, patch: Patch, cell: Address) -> Bool {
+  (row, column) = (cell / columns, cell % columns)
+  match self {
+    :rows => false
+    :columns => true
+    :longer_lines =>
+      ones_around(patch.by_column[column], row) > ones_around(patch.by_row[row], column)
+  }
+}
+
+fn Strategy.layout(self, patch: Patch) -> Layout {
+  claim result.divides(patch)
+
+  match self {
+    :rows => Layout { horizontal: patch.by_row, vertical: bitmap.empty() }
+    :columns => Layout { horizontal: bitmap.empty(), vertical: patch.by_column }
+    :longer_lines => Layout.of(patch, cell => @is_vertical(patch, cell))
+  }
+}
+
+fn Layout.of(patch: Patch, is_vertical: pure fn(Address) -> Bool) -> Layout {
   claim result.divides(patch)
 
   var layout = Layout { horizontal: patch.by_row, vertical: bitmap.empty() }
@@ -78,8 +125,7 @@ fn along_longer_lines(patch: Patch) -> Layout {
     invariant every other in 0..walk.end { not holds(layout.vertical, transposed(other)) }
     decreases walk.left()
 
-    (row, column) = (cell / columns, cell % columns)
-    if ones_around(patch.by_column[column], row) > ones_around(patch.by_row[row], column) {
+    if is_vertical(u16(cell)) {
       bitmap.remove(edit layout.horizontal, cell)
       bitmap.add(edit layout.vertical, transposed(cell))
     }
@@ -95,17 +141,14 @@ fn ones_around(word: u32, bit: Int) -> Int {
   (~(word >> bit)).trailing_zeros() + (~(word <<% (31 - bit))).leading_zeros() - 1
 }
 
-fn Layout.cycles(self, values: Memory, costs: Costs) -> Int {
-  proved require can_split(:horizontal, @horizontal), can_split(:vertical, @vertical)
-
-  split(:horizontal, @horizontal, values, costs).cycles
-    + split(:vertical, @vertical, values, costs).cycles
-}
-
 // A stack with the best burst to start at each cell. The first cell's is on top, and taking a burst
 // skips those of the cells that it covers.
-data Split { bursts: [Burst; capacity] = [Burst {}; capacity], size: Size = 0, cycles: Int = 0 }
-  where size <= capacity
+data Split {
+  bursts: [Burst; capacity] = [Burst {}; capacity],
+  shares: [u32; capacity] = [0; capacity],  // The cycles that each cell adds to those below it.
+  size: Size = 0,
+  cycles: Int = 0,
+} where size <= capacity
 
 fn add_bursts(edit list: CommandList, plan: Split, values: Memory) {
   spec before = (old list).bytes()
@@ -190,6 +233,7 @@ inline fn split(axis: Axis, cells: Bitmap, values: Memory, costs: Costs) -> Spli
     run = run.with_cell_before(run_cost, is_adjacent, plan.cycles)
     fill = fill.with_cell_before(fill_cost, is_same, plan.cycles)
 
+    plan.shares[plan.size] = u32(min(run.cycles, fill.cycles) - plan.cycles)
     plan.cycles = min(run.cycles, fill.cycles)
     (kind, length) = if fill.cycles == plan.cycles {
       (axis.fill, fill.count)
