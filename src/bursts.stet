@@ -2,7 +2,7 @@
 
 must not panic
 
-part proofs/bursts
+part proofs/bursts, proofs/shares
 
 import ./bitmap { Bitmap, Position, Walk, bitmap_size, count, holds, transposed }
 import ./commands { CommandList, Cost, Costs, Kind, capacity }
@@ -80,18 +80,39 @@ fn cycles_by_shape(
   costs: Costs,
 ) -> [Int; capacity] {
   proved require patch.size <= capacity
+  claim every number in 0..capacity {
+    result[number] == strategy.layout(patch).shape_cycles(patch.values, costs, shapes, number)
+  }
 
   layout = strategy.layout(patch)
+  across = split(:horizontal, layout.horizontal, patch.values, costs)
+  down = split(:vertical, layout.vertical, patch.values, costs)
   var totals: [Int; capacity] = [0; capacity]
-  add_shares(edit totals, split(:horizontal, layout.horizontal, patch.values, costs), shapes)
-  add_shares(edit totals, split(:vertical, layout.vertical, patch.values, costs), shapes)
+  add_shares(edit totals, across, shapes)
+  add_shares(edit totals, down, shapes)
+  prove every number in 0..capacity {
+    totals[number] == layout.shape_cycles(patch.values, costs, shapes, number)
+  } by {
+    shares_add_up(across, :horizontal, layout.horizontal, patch.values, costs, shapes, number)
+    shares_add_up(down, :vertical, layout.vertical, patch.values, costs, shapes, number)
+  }
+
   totals
 }
 
 fn add_shares(edit totals: [Int; capacity], plan: Split, shapes: Shapes) {
   proved require every total in totals { 0 <= total <= capacity << 32 }
+  claim every number in 0..capacity {
+    totals[number] == old totals[number] + plan.shape_cycles(plan.size, shapes, number)
+  }
 
-  for at in 0..plan.size { totals[shapes[plan.bursts[at].address]] += plan.shares[at] }
+  for at in 0..plan.size {
+    invariant every number in 0..capacity {
+      totals[number] == old totals[number] + plan.shape_cycles(at, shapes, number)
+    }
+
+    totals[shapes[plan.bursts[at].address]] += plan.shares[at]
+  }
 }
 
 fn Strategy.is_vertical(self, patch: Patch, cell: Address) -> Bool {
@@ -202,11 +223,13 @@ inline fn split(axis: Axis, cells: Bitmap, values: Memory, costs: Costs) -> Spli
   claim result.cycles == total_price(result.bursts[..result.size], costs)
   claim 0 <= result.cycles <= result.size << 17
   claim result.cycles <= result.size * price(costs.of_kind(axis.run), 1)
+  claim result.is_shared_out(axis, cells, values, costs, 0)
 
   run_cost = costs.of_kind(axis.run)
   fill_cost = costs.of_kind(axis.fill)
   var plan = Split {}, run = Opening {}, fill = Opening {}, following = -1
   var walk = Walk.new(cells)
+  spec var start = bitmap_size
   while walk.next() is some(position) {
     spec stack = plan.bursts[..plan.size]
 
@@ -222,6 +245,17 @@ inline fn split(axis: Axis, cells: Bitmap, values: Memory, costs: Costs) -> Spli
     invariant 0 <= plan.cycles <= plan.size << 17 and 0 <= run.cycles and 0 <= fill.cycles
     invariant 0 <= run.count <= plan.size and 0 <= fill.count <= plan.size
     invariant plan.cycles <= plan.size * price(run_cost, 1)
+    invariant start == walk.end and plan.is_shared_out(axis, cells, values, costs, start)
+    invariant are_margins(
+      run.cycles - plan.cycles,
+      fill.cycles - plan.cycles,
+      following,
+      axis,
+      cells,
+      values,
+      costs,
+      start,
+    )
     decreases walk.left()
 
     address = axis.convert(position)
@@ -233,6 +267,10 @@ inline fn split(axis: Axis, cells: Bitmap, values: Memory, costs: Costs) -> Spli
     run = run.with_cell_before(run_cost, is_adjacent, plan.cycles)
     fill = fill.with_cell_before(fill_cost, is_same, plan.cycles)
 
+    proof neighbor_was_last(axis, cells, position, start, following)
+    proof gap_visits_nothing(axis, cells, position + 1, start)
+    prove extra(axis, cells, values, costs, address)
+      == Extra { run: run.cycles - plan.cycles, fill: fill.cycles - plan.cycles }
     plan.shares[plan.size] = u32(min(run.cycles, fill.cycles) - plan.cycles)
     plan.cycles = min(run.cycles, fill.cycles)
     (kind, length) = if fill.cycles == plan.cycles {
@@ -257,8 +295,10 @@ inline fn split(axis: Axis, cells: Bitmap, values: Memory, costs: Costs) -> Spli
     }
 
     following = address
+    spec start = position
   }
 
+  proof gap_visits_nothing(axis, cells, 0, start)
   plan
 }
 
