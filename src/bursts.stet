@@ -2,13 +2,13 @@
 
 must not panic
 
-part proofs/bursts, proofs/shares
+part proofs/bursts, proofs/layouts, proofs/shares
 
 import ./bitmap { Bitmap, Position, Walk, bitmap_size, count, holds, transposed }
 import ./commands { CommandList, Cost, Costs, Kind, capacity }
 import ./console { cycles_to_run, is_in_burst, price, value_written }
 import ./patch { Patch }
-import ./shapes { Shapes, find_shapes }
+import ./shapes { Shapes, find_shapes, touch }
 import ./video { Address, Memory, columns, memory_size }
 
 // The step is the distance between the addresses of two neighbors.
@@ -24,6 +24,16 @@ fn Axis.convert(self, position: Position) -> Position {
 
 // A choice of axis for each cell. The horizontal ones are by row, and the vertical ones by column.
 data Layout { horizontal: Bitmap, vertical: Bitmap }
+
+spec fn Layout.is_vertical(self, cell: Address) -> Bool { holds(@vertical, transposed(cell)) }
+
+// The price of the best commands for a layout.
+spec fn Layout.cycles(self, values: Memory, costs: Costs) -> Int {
+  require can_split(:horizontal, @horizontal), can_split(:vertical, @vertical)
+
+  split(:horizontal, @horizontal, values, costs).cycles
+    + split(:vertical, @vertical, values, costs).cycles
+}
 
 // The ways to lay out a shape. With `longer_lines`, each cell goes to the axis on which its
 // unbroken line of cells is longer.
@@ -44,6 +54,14 @@ pub fn encode(patch: Patch, costs: Costs) -> CommandList {
   // Joining is never worse than a command for each cell.
   claim cycles_to_run(result.bytes(), costs) <= patch.size * price(costs.horizontal_run, 1)
 
+  // Nor is it worse than any one strategy for the whole patch.
+  claim every strategy: Strategy {
+    cycles_to_run(result.bytes(), costs) <= strategy.layout(patch).cycles(patch.values, costs)
+  }
+
+  claim cycles_to_run(result.bytes(), costs)
+    == cheapest_layout(patch, costs).cycles(patch.values, costs)
+
   chosen = cheapest_layout(patch, costs)
   var list = CommandList.new()
   add_bursts(edit list, split(:horizontal, chosen.horizontal, patch.values, costs), patch.values)
@@ -55,7 +73,16 @@ pub fn encode(patch: Patch, costs: Costs) -> CommandList {
 // are laid out. Each strategy is therefore tried just once, on all the shapes at the same time.
 fn cheapest_layout(patch: Patch, costs: Costs) -> Layout {
   proved require patch.size <= capacity
-  claim result.divides(patch)
+  claim result.divides(patch) and result.is_best_for(patch, costs)
+  claim every strategy: Strategy {
+    result.cycles(patch.values, costs) <= strategy.layout(patch).cycles(patch.values, costs)
+  } by {
+    beats_one_strategy(result, patch, costs, strategy)
+  }
+
+  claim result.cycles(patch.values, costs) <= patch.size * price(costs.horizontal_run, 1) by {
+    beats_one_strategy(result, patch, costs, :rows)
+  }
 
   shapes = find_shapes(patch)
   by_rows = cycles_by_shape(:rows, patch, shapes, costs)
@@ -127,6 +154,12 @@ fn Strategy.is_vertical(self, patch: Patch, cell: Address) -> Bool {
 
 fn Strategy.layout(self, patch: Patch) -> Layout {
   claim result.divides(patch)
+  claim every cell: Address {
+    if holds(patch.by_row, cell) { result.is_vertical(cell) == @is_vertical(patch, cell) }
+  }
+
+  claim never panics
+  claim terminates
 
   match self {
     :rows => Layout { horizontal: patch.by_row, vertical: bitmap.empty() }
@@ -137,6 +170,9 @@ fn Strategy.layout(self, patch: Patch) -> Layout {
 
 fn Layout.of(patch: Patch, is_vertical: pure fn(Address) -> Bool) -> Layout {
   claim result.divides(patch)
+  claim every cell: Address {
+    if holds(patch.by_row, cell) { result.is_vertical(cell) == is_vertical(cell) }
+  }
 
   var layout = Layout { horizontal: patch.by_row, vertical: bitmap.empty() }
   var walk = Walk.new(patch.by_row)
@@ -144,6 +180,12 @@ fn Layout.of(patch: Patch, is_vertical: pure fn(Address) -> Bool) -> Layout {
     // Each cell starts out horizontal, and can only move when the walk reaches it.
     invariant walk.cells == patch.by_row and layout.divides(patch)
     invariant every other in 0..walk.end { not holds(layout.vertical, transposed(other)) }
+    invariant every other: Address {
+      if other >= walk.end and holds(patch.by_row, other) {
+        layout.is_vertical(other) == is_vertical(other)
+      }
+    }
+
     decreases walk.left()
 
     if is_vertical(u16(cell)) {
@@ -224,6 +266,8 @@ inline fn split(axis: Axis, cells: Bitmap, values: Memory, costs: Costs) -> Spli
   claim 0 <= result.cycles <= result.size << 17
   claim result.cycles <= result.size * price(costs.of_kind(axis.run), 1)
   claim result.is_shared_out(axis, cells, values, costs, 0)
+  claim never panics
+  claim terminates
 
   run_cost = costs.of_kind(axis.run)
   fill_cost = costs.of_kind(axis.fill)
