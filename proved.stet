@@ -1,6 +1,7 @@
 // The rules that span many calls. A `Game` makes the real calls, and its claims hold after any
 // number of them in any order. The package's users can't import this file.
 
+import ./src/bursts
 import ./src/history { Accepted, after_arrival, after_frame, explains, replayed }
 import ./src/limits { cycles_alone }
 import ./src/patch { Patch, overlaid }
@@ -151,4 +152,6 @@ pub proof fn separate_shapes_add_up(a: Patch, b: Patch, costs: Costs) {
   }
 
   claim cycles_alone(overlaid(a, b), costs) == cycles_alone(a, costs) + cycles_alone(b, costs)
+
+  bursts.pieces_add_up(a, b, overlaid(a, b), costs)
 }

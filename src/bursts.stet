@@ -2,13 +2,13 @@
 
 must not panic
 
-part proofs/bursts, proofs/layouts, proofs/shares
+part proofs/apart, proofs/bursts, proofs/layouts, proofs/shares
 
 import ./bitmap { Bitmap, Position, Walk, bitmap_size, count, holds, transposed }
 import ./commands { CommandList, Cost, Costs, Kind, capacity }
 import ./console { cycles_to_run, is_in_burst, price, value_written }
 import ./patch { Patch }
-import ./shapes { Shapes, find_shapes, touch }
+import ./shapes { Shapes, find_shapes, is_uniform, touch }
 import ./video { Address, Memory, columns, memory_size }
 
 // The step is the distance between the addresses of two neighbors.
