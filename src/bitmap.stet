@@ -39,6 +39,14 @@ pub fn has(bitmap: Bitmap, position: Position) -> Bool {
   ((bitmap[position / 32] >> (position % 32)) & 1) == 1
 }
 
+pub fn first(bitmap: Bitmap) -> Position? {
+  claim if result is some(position) { holds(bitmap, position) }
+  claim every other in 0..(result else bitmap_size) { not holds(bitmap, other) }
+
+  line = try bitmap.find_where(word => word != 0)
+  32 * line + bitmap[line].trailing_zeros()
+}
+
 pub fn add(edit bitmap: Bitmap, position: Position) {
   claim every other in 0..bitmap_size {
     holds(bitmap, other) == (other == position or holds(old bitmap, other))

@@ -3,7 +3,7 @@
 
 must not panic
 
-import ./bitmap { Bitmap, Walk, count, holds }
+import ./bitmap { Bitmap, bitmap_size, count, holds }
 import ./commands { capacity }
 import ./patch { Patch }
 import ./video { Address, Memory, columns, memory_size }
@@ -44,17 +44,15 @@ pub fn find_shapes(patch: Patch) -> Shapes {
   claim never panics
   claim terminates
 
-  var shapes: Shapes = [0; memory_size], found = 0
-  var unseen = patch.by_row, walk = Walk.new(patch.by_row)
-  while walk.next() is some(cell) {
-    invariant walk.cells == cells and 0 <= found and found + walk.left() <= capacity
-    invariant count(unseen) <= capacity
-    invariant every a: Address {
-      if holds(unseen, a) { holds(cells, a) and a < walk.end }
+  var shapes: Shapes = [0; memory_size], unseen = patch.by_row, number = 0
+  while bitmap.first(unseen) is some(first) {
+    invariant 0 <= number and number + count(unseen) <= capacity
+    invariant every a in 0..bitmap_size {
+      if holds(unseen, a) { holds(cells, a) }
     }
 
     invariant every a: Address {
-      if holds(cells, a) and not holds(unseen, a) { shapes[a] < found }
+      if holds(cells, a) and not holds(unseen, a) { shapes[a] < number }
     }
 
     invariant every a: Address, b: Address {
@@ -72,12 +70,11 @@ pub fn find_shapes(patch: Patch) -> Shapes {
       }
     }
 
-    decreases walk.left()
+    decreases capacity - number
 
-    if bitmap.has(unseen, cell) {
-      number_shape(edit shapes, edit unseen, u16(cell), u8(found))
-      found += 1
-    }
+    proof bitmap.counts_its_cells(unseen, first, bitmap_size)
+    number_shape(edit shapes, edit unseen, u16(first), u8(number))
+    number += 1
   }
 
   shapes
@@ -88,8 +85,8 @@ fn number_shape(edit shapes: Shapes, edit unseen: Bitmap, first: Address, number
   spec cells = old unseen
 
   proved require holds(cells, first), count(cells) <= capacity
-  claim count(unseen) <= capacity and not holds(unseen, first)
-  claim every a: Address {
+  claim count(unseen) < count(cells) and not holds(unseen, first)
+  claim every a in 0..bitmap_size {
     if holds(unseen, a) { holds(cells, a) }
   }
 
@@ -107,13 +104,15 @@ fn number_shape(edit shapes: Shapes, edit unseen: Bitmap, first: Address, number
     }
   }
 
-  // These cells have been numbered, and their neighbors haven't been looked at yet.
-  var edge: [Address; capacity] = [first; capacity], size = 1
+  // The shape's cells so far. The neighbors of those before `next` have been looked at.
+  var members: [Address; capacity] = [first; capacity], size = 1, next = 0
   bitmap.remove(edit unseen, first)
   shapes[first] = number
-  while size > 0 {
-    invariant 0 <= size and size + count(unseen) <= capacity and not holds(unseen, first)
-    invariant every a: Address {
+  while next < size {
+    invariant 0 <= next <= size
+      and size + count(unseen) == count(cells)
+      and not holds(unseen, first)
+    invariant every a in 0..bitmap_size {
       if holds(unseen, a) { holds(cells, a) }
     }
 
@@ -121,10 +120,10 @@ fn number_shape(edit shapes: Shapes, edit unseen: Bitmap, first: Address, number
       shapes[a] == if holds(cells, a) and not holds(unseen, a) { number } else { old shapes[a] }
     }
 
-    invariant every a in edge[..size] { holds(cells, a) and not holds(unseen, a) }
+    invariant every a in members[..size] { holds(cells, a) and not holds(unseen, a) }
     invariant every a: Address, b: Address {
       if holds(cells, a) and not holds(unseen, a) and touch(a, b) and holds(unseen, b) {
-        edge[..size].has(a)
+        members[next..size].has(a)
       }
     }
 
@@ -134,14 +133,14 @@ fn number_shape(edit shapes: Shapes, edit unseen: Bitmap, first: Address, number
       }
     }
 
-    decreases size + count(unseen)
+    decreases capacity - next
 
-    size -= 1
-    cell = Int(edge[size])
+    cell = Int(members[next])
+    next += 1
     for done, distance in distances {
       invariant every a: Address, b: Address {
         if holds(cells, a) and not holds(unseen, a) and touch(a, b) and holds(unseen, b) {
-          a == cell or edge[..size].has(a)
+          a == cell or members[next..size].has(a)
         }
       }
 
@@ -152,7 +151,7 @@ fn number_shape(edit shapes: Shapes, edit unseen: Bitmap, first: Address, number
       if Address.of(cell + distance) is some(neighbor) and bitmap.has(unseen, neighbor) {
         bitmap.remove(edit unseen, neighbor)
         shapes[neighbor] = number
-        edge[size] = neighbor
+        members[size] = neighbor
         size += 1
       }
     }

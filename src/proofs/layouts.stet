@@ -161,6 +161,36 @@ proof fn shape_by_shape(layout: Layout, values: Memory, costs: Costs, shapes: Sh
   }
 }
 
+proof fn no_shape_is_dearer(
+  layout: Layout,
+  patch: Patch,
+  costs: Costs,
+  strategy: Strategy,
+  number: Int,
+) {
+  spec (shapes, values) = (find_shapes(patch), patch.values)
+
+  require patch.size <= capacity, layout.divides(patch), layout.is_best_for(patch, costs)
+
+  claim layout.shape_cycles(values, costs, shapes, number)
+    <= strategy.layout(patch).shape_cycles(values, costs, shapes, number)
+
+  best = best_strategy(patch, costs, number)
+  priced = best.layout(patch)
+  prove every cell in 0..memory_size {
+    if shapes[cell] == number {
+      layout.share(values, costs, cell) == priced.share(values, costs, cell)
+    }
+  } by {
+    share_is_as_priced(layout, patch, costs, u16(cell))
+  }
+
+  prove layout.shape_cycles(values, costs, shapes, number)
+    == priced.shape_cycles(values, costs, shapes, number)
+  unfold best.shape_cycles(patch, costs, number)
+  unfold strategy.shape_cycles(patch, costs, number)
+}
+
 proof fn beats_one_strategy(layout: Layout, patch: Patch, costs: Costs, strategy: Strategy) {
   require patch.size <= capacity, layout.divides(patch), layout.is_best_for(patch, costs)
   claim layout.cycles(patch.values, costs) <= strategy.layout(patch).cycles(patch.values, costs)
@@ -170,19 +200,7 @@ proof fn beats_one_strategy(layout: Layout, patch: Patch, costs: Costs, strategy
     layout.shape_cycles(values, costs, shapes, number)
       <= other.shape_cycles(values, costs, shapes, number)
   } by {
-    best = best_strategy(patch, costs, number)
-    prove every cell: Address {
-      if shapes[cell] == number {
-        layout.share(values, costs, cell) == best.layout(patch).share(values, costs, cell)
-      }
-    } by {
-      share_is_as_priced(layout, patch, costs, cell)
-    }
-
-    prove layout.shape_cycles(values, costs, shapes, number)
-      == best.shape_cycles(patch, costs, number)
-    prove other.shape_cycles(values, costs, shapes, number)
-      == strategy.shape_cycles(patch, costs, number)
+    no_shape_is_dearer(layout, patch, costs, strategy, number)
   }
 
   shape_by_shape(layout, values, costs, shapes, capacity)
