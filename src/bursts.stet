@@ -80,9 +80,7 @@ fn cheapest_layout(patch: Patch, costs: Costs) -> Layout {
     beats_one_strategy(result, patch, costs, strategy)
   }
 
-  claim result.cycles(patch.values, costs) <= patch.size * price(costs.horizontal_run, 1) by {
-    beats_one_strategy(result, patch, costs, :rows)
-  }
+  claim result.cycles(patch.values, costs) <= patch.size * price(costs.horizontal_run, 1)
 
   shapes = find_shapes(patch)
   by_rows = cycles_by_shape(:rows, patch, shapes, costs)

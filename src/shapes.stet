@@ -70,6 +70,7 @@ pub fn find_shapes(patch: Patch) -> Shapes {
       }
     }
 
+    // `stet add` searches only briefly, and needs a measure as plain as this.
     decreases capacity - number
 
     proof bitmap.counts_its_cells(unseen, first, bitmap_size)
@@ -116,20 +117,10 @@ fn number_shape(edit shapes: Shapes, edit unseen: Bitmap, first: Address, number
       if holds(unseen, a) { holds(cells, a) }
     }
 
-    invariant every a: Address {
-      shapes[a] == if holds(cells, a) and not holds(unseen, a) { number } else { old shapes[a] }
-    }
-
     invariant every a in members[..size] { holds(cells, a) and not holds(unseen, a) }
     invariant every a: Address, b: Address {
       if holds(cells, a) and not holds(unseen, a) and touch(a, b) and holds(unseen, b) {
         members[next..size].has(a)
-      }
-    }
-
-    invariant every marks: Memory, a: Address {
-      if is_uniform(marks, cells) and holds(cells, a) and not holds(unseen, a) {
-        marks[a] == marks[first]
       }
     }
 

@@ -56,11 +56,6 @@ proof fn same_axis(piece: Patch, whole: Patch, cell: Address) {
   }
 
   (row, column) = (cell / 32, cell % 32)
-  prove every at in 0..32 {
-    has_bit32(piece.by_row[row], at) == holds(piece.by_row, 32 * row + at)
-      and has_bit32(whole.by_row[row], at) == holds(whole.by_row, 32 * row + at)
-  }
-
   same_line_of_ones(piece.by_row[row], whole.by_row[row], column)
   prove every at in 0..32 {
     has_bit32(piece.by_column[column], at) == holds(piece.by_row, 32 * at + column)
@@ -146,6 +141,7 @@ proof fn same_share(piece: Patch, whole: Patch, costs: Costs, cell: Address) {
   prove every at: Address {
     if holds(piece.by_row, at) { small.is_vertical(at) == large.is_vertical(at) }
   } by {
+    // All three prices are the same, so the same strategy wins.
     same_price(piece, whole, costs, at, :rows)
     same_price(piece, whole, costs, at, :columns)
     same_price(piece, whole, costs, at, :longer_lines)
@@ -173,6 +169,7 @@ pub proof fn pieces_add_up(a: Patch, b: Patch, whole: Patch, costs: Costs) {
     both.share(whole.values, costs, cell)
       == first.share(a.values, costs, cell) + second.share(b.values, costs, cell)
   } by {
+    // A cell has its share in the piece that it's in, and none in the other.
     if holds(a.by_row, cell) { same_share(a, whole, costs, cell) }
     if holds(b.by_row, cell) { same_share(b, whole, costs, cell) }
   }

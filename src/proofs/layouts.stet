@@ -184,11 +184,6 @@ proof fn no_shape_is_dearer(
   } by {
     share_is_as_priced(layout, patch, costs, u16(cell))
   }
-
-  prove layout.shape_cycles(values, costs, shapes, number)
-    == priced.shape_cycles(values, costs, shapes, number)
-  unfold best.shape_cycles(patch, costs, number)
-  unfold strategy.shape_cycles(patch, costs, number)
 }
 
 proof fn beats_one_strategy(layout: Layout, patch: Patch, costs: Costs, strategy: Strategy) {
@@ -203,6 +198,7 @@ proof fn beats_one_strategy(layout: Layout, patch: Patch, costs: Costs, strategy
     no_shape_is_dearer(layout, patch, costs, strategy, number)
   }
 
+  // Each layout's price is the sum of its shapes, so the two compare term by term.
   shape_by_shape(layout, values, costs, shapes, capacity)
   shape_by_shape(other, values, costs, shapes, capacity)
   numbers = range_list(0, capacity)

@@ -142,7 +142,6 @@ proof fn neighbor_was_last(
   claim axis.has(cells, next) == (next == following)
 
   prove axis.convert(next) == position + 1
-  if following != -1 { prove axis.convert(end) == following }
 }
 
 spec fn Layout.share(self, values: Memory, costs: Costs, cell: Int) -> Int {
