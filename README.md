@@ -61,7 +61,8 @@ A command may carry on into the next row, or from the map into the palette. To c
 - **What's sent.** A frame has everything, if that fits. Otherwise it has groups from the front of the queue, up to a point where one more wouldn't fit.
 - **What's dropped.** A new group merges with the last waiting group that it shares a cell with, and takes its place in line, so it can appear before writes that were made in between. It goes on toward the front in the same way, until a merge would be too large. Then both are kept whole, and so is every group further ahead, even one that's wholly superseded. A frame never writes a cell twice.
 - **How long a write waits.** At most one frame for each group that's waiting once it's accepted, counting its own. That's never more than `backlog()` frames, or 120. It's usually far fewer, but don't count on that: a later group can merge with one that's ahead, and so take up a pause that the write would have shared.
-- **How it's joined.** It tries all rows, all columns, and each cell along its longer line. It finds the best split of each into runs and fills, and takes the cheapest. One choice covers the whole group or frame, so two shapes can cost more together than apart.
+- **How it's joined.** Two cells touch if their addresses differ by 1 or by 32. So the end of a row touches the start of the next, and the map touches the palette, but cells that meet only at a corner don't touch. A *shape* is all the cells that are linked by touching. For each shape, the queue tries all rows, all columns, and each cell along its longer line. It finds the best split of each into runs and fills, and takes the cheapest.
+- **What it costs.** A set of cells costs the sum of what its shapes cost alone. That price decides whether a group is accepted, the number in `:over_budget`, whether groups merge, and what a frame sends. One connected shape can still be priced above its cheapest possible commands, and be refused for that. A 7 by 7 block of vertical stripes and a 10-letter label cost 538 cycles if they don't touch, but are refused at 640 if the label carries on from the block's last row.
 - **When it warns.** A frame starts the warning if it adds to one of these counts, and that count is then at least `patience`. The warning lasts until the backlog is down to half its peak.
   - *Rises:* frames that carried over more than the one before. Each counts until the backlog is back down to where that rise started.
   - *Full frames:* frames in which a write was refused as `:full`. They count until a frame empties the queue.
@@ -69,11 +70,11 @@ A command may carry on into the next row, or from the map into the palette. To c
 
 ## Size and speed
 
-A queue is 536 bytes and a frame is 512. A call also uses up to about 11 KB of stack. On one x86-64 core, the best times in bench/main.stet are about 30 ns for a single write, 2 µs to write and send an ordinary frame, and 11 µs to pick a frame from a full queue.
+A queue is 536 bytes and a frame is 512. A call also uses up to about 16 KB of stack, by the compiler's estimate. On one x86-64 core, the best times in bench/main.stet are about 37 ns for a single write, 3.2 µs to write and send an ordinary frame, and 23 µs to pick a frame from a full queue. With 120 scattered cells, it takes 6.4 µs to price and queue them as one group, and 17 µs to pick a frame from them as single writes.
 
 ## What's proved
 
-These hold with any budget and costs, after any calls in any order. The claims about one call are in vblank.stet, and those about a whole game are in proved.stet.
+These hold with any budget and costs, after any calls in any order. The claims about one call are in vblank.stet and src/bursts.stet, and those about several calls or a whole game are in proved.stet.
 
 - **Budget.** A frame's bytes never cost more than the budget, and `frame.cycles` is their exact cost.
 - **Groups.** After every frame, video memory is what you'd get by making some of the accepted groups, each one whole, in the order that they were accepted. So no frame shows part of a group, even after merging.
@@ -82,6 +83,7 @@ These hold with any budget and costs, after any calls in any order. The claims a
 - **Frames.** A frame takes whole groups from the front: all of them if they fit, and otherwise at least one, up to a point where one more wouldn't fit. Its commands write just those groups' cells, and are empty if nothing was waiting. `frame.backlog` is the number of writes that are left.
 - **Refusals.** `write` and `write_group` follow one rule. A group is refused if it has over 120 cells, if the commands chosen for it are over the budget, or if there's no room for it after merging, and otherwise it's accepted. A refusal gives the right reason and number, and leaves the waiting writes as they were. `:full` never happens while the backlog and the group's cells add up to 120 or less.
 - **Commands.** They're whole, stay inside video memory, and never cost more than a `horizontal_run` for each cell would. `apply` and `iter` read them as the console does.
+- **Prices.** Two sets of cells that don't touch cost together exactly what they cost apart, added up. No set costs more than the queue's commands would if it laid out the whole set in any one of its three ways.
 - **Warnings.** A frame warns if it's a rise and `patience` rises still count, or if it's a full frame and `patience` of those still count. So a backlog that keeps gaining gets a warning, whether the growth is steady, slow or uneven. A frame doesn't warn unless, since a frame last emptied the queue, at least `patience` frames have been rises or full. So with a patience of 2 or more, what's written to an idle queue between two frames never warns by itself.
 - **Safety.** No call panics or runs forever, given arguments of the right types. The compiler also checks that a queue never uses the heap.
 
@@ -89,13 +91,13 @@ The proofs stop at src/console.stet, which says what the console does with a lis
 
 ## What's only tested
 
-- **That the commands are cheap.** They cost no more than the best that rows alone or columns alone could do. So "too large" is proved only in terms of the commands that were chosen, and a group can be refused that other commands would fit in a pause.
+- **That one shape's commands are cheap:** that the three layouts are the ones described above, and that each one's split into runs and fills is the best. So "too large" is proved only in terms of the commands that were chosen, and a group can be refused that other commands would fit in a pause.
 - **That a frame never writes a cell twice.**
 - **The rest of the warning:** counting new peaks, and that it lasts until half the peak and then ends.
 - **The sizes** of a queue and a frame, and **the addresses** that `Write.tile` and `Write.color` give.
 - **That `stet add` reports no guard or loop** that isn't proved (test/importer.sh).
 
-Generated games also check the proved rules again, by running each frame's bytes on a separate, plain console. Those in tests/rules.tests watch the screen, and those in tests/model.tests compare the queue with a plain list of groups. Nothing checks the timings or the use of the stack.
+Generated games also check the proved rules again, by running each frame's bytes on a separate, plain console. Those in tests/rules.tests watch the screen, and those in tests/model.tests compare the queue with a plain list of groups. Generated sets of cells in src/bursts.tests are priced against a plain version. Nothing checks the timings or the use of the stack.
 
 ## What's checked at run time
 
