@@ -1,28 +1,34 @@
 # Notes
 
 ## Open questions
-None.
+- **What should a frame do if a redraw from a picture is waiting, and I don't lend the picture?** For now it sends my other writes and none of the redraw, and can be stalled like any other frame, so I'm soon warned. That's the one exception to rule 11. A panic would be noticed sooner, but then a game that never redraws could no longer prove that `next_frame()` doesn't panic.
 
 ## Rules that must always hold
 1. A frame's commands never take more cycles than the budget.
 2. Writes that I group together appear in the same frame. The player never sees half of a group.
 3. A group that could never fit is refused, and a refusal changes nothing that was waiting.
-4. Once the queue is drained, video memory is what it would be if I had made every accepted write in order.
+4. Once the queue is drained, video memory is what it would be if I had made every accepted write and redraw in order. A redraw counts as single writes, all made when it's accepted.
 5. The queue never gets stuck. Every frame sends at least the group at the front, and later writes never push mine back in line. They can make a group ahead of mine larger, and so delay mine, but I wait at most one frame for each group that was in line once mine was accepted, counting mine.
-6. I'm warned when the backlog keeps growing, however slowly or unevenly. With a patience of 2 and up, I'm not warned for one burst that's draining.
-7. The queue takes a few hundred bytes, and never uses the heap.
+6. I'm warned when the backlog keeps growing, however slowly or unevenly. I'm also warned while at least as many stalled frames count as the patience. With a patience of 2 and up, I'm not warned for one burst that's draining.
+7. The queue takes at most 700 bytes, and never uses the heap.
 8. Shapes that don't touch never cost more together than apart, with any table of costs.
 9. No set of cells costs more than it would all by rows, all by columns, or with each cell along its longer line.
+10. A redraw never holds up my other writes. Each is accepted or refused, and leaves the queue, just when it would with no redraw.
+11. A redraw never gets stuck. A frame that starts with no writes waiting sends at least one of its cells.
 
 ## Other rules
 - The console has a map of 32 by 30 tiles and then 32 palette colors, at a byte each, and the pictures of the tiles are in ROM. Its budget and costs are those in README.md, unless a game gives its own.
 - A small group never jumps ahead of a large one that doesn't fit. So small writes can't starve a large group, at the price of some idle cycles.
 - A group that's partly superseded merges with the new one if that fits in a pause, and otherwise both are kept whole.
 - Once a merge would be too large, a superseded write further ahead is kept, and shown. Never starving a group (rule 5) matters more than dropping it.
-- The warning goes only by the queue's own backlog and refusals, and doesn't guess at writes that the game holds back. So one large redraw that's retried after each `:full` can warn, and refusals never warn if every frame empties the queue.
-- A patience of 1 is allowed. It warns as soon as a frame carries anything over, even from a single burst.
+- The warning goes only by the queue's own backlog, refused writes and stalled frames, and doesn't guess at writes that the game holds back. So a large area that's fed in by hand and retried after each `:full` can warn, and refusals never warn if every frame empties the queue.
+- A patience of 1 is allowed. It warns as soon as a frame carries anything over, even from a single burst, or is stalled.
 - A group is "too large ever to fit" if it has more cells than the queue holds, or the commands chosen for it alone are over the budget.
 - An empty group is accepted, and does nothing.
 - A cell that a group writes twice counts once, with its last value.
 - A group that's refused as `:full` keeps no place in line, so later writes can take the room that it's waiting for.
 - The queue doesn't know what video memory holds. So it sends a write that changes nothing, and never joins two runs over a gap.
+- A rectangle is empty if its width or height is 0. Its corner still has to be on the map, and its other side has to fit.
+- An empty redraw leaves a waiting one as it is, and is accepted with any budget.
+- Replacing a redraw doesn't clear the count of stalled frames, and a new queue's first frame is compared with a backlog of 0.
+- A picture's tiles are read when they're sent, from whichever picture I lend. A picture that's lent when none is needed is ignored.
