@@ -7,13 +7,14 @@ must not panic
 must terminate
 must be proved
 
-import ./src/backlog { Backlog, next_boundary }
+import ./src/backlog { Backlog }
 import ./src/bursts
 import ./src/commands
 import ./src/console { cycles_to_run, value_written }
 import ./src/limits { fits, says_why, why_too_large }
 import ./src/line { all_fit, cell_count, combined, final_value, joined }
 import ./src/patch { Patch }
+import ./src/plans { plan_groups }
 import ./src/trend { Trend }
 import ./src/video { last_value }
 
@@ -208,73 +209,16 @@ pub fn Queue.next_frame(edit self) -> Frame {
   claim never panics
   claim terminates
 
-  var list = CommandList.new(), cycles = 0
-  var fitting: Size = 0, too_many: Size = @waiting.size + 1
-  var next: Size? = if @waiting.size > 0 { @waiting.size } else { none }
-
-  // Groups are priced together, since they may join or supersede each other. The first always fits,
-  // or it would have been refused.
-  while next is some(count) {
-    // The list is only ever replaced by one that fits, however the search goes.
-    invariant cycles <= @options.budget and cycles == cycles_to_run(list.bytes(), @options.costs)
-
-    // The bounds close in on each other.
-    invariant fitting < too_many <= @waiting.size + 1
-    invariant if next is some(at) { fitting < at < too_many }
-
-    // The list holds the commands for the groups before `fitting`.
-    invariant @waiting.is_boundary(fitting)
-    invariant if fitting == 0 {
-      list.bytes().is_empty()
-    } else {
-      list == bursts.encode(@waiting.first_changes(fitting), @options.costs)
-    }
-
-    invariant every cell: Address {
-      value_written(list.bytes(), cell)
-        == final_value(earlier[..@waiting.groups_before(fitting)], cell)
-    }
-
-    // The search tries everything first, and only stops when its bounds are one group apart.
-    invariant if next is some(at) {
-      @waiting.is_boundary(at)
-    } else {
-      every at in fitting + 1..too_many { not @waiting.is_boundary(at) }
-    }
-
-    invariant if too_many > @waiting.size {
-      next == @waiting.size or fitting == @waiting.size
-    } else {
-      @waiting.is_boundary(too_many)
-        and not fits(@waiting.first_changes(too_many), @options)
-        and not fits(@waiting.first_changes(@waiting.size), @options)
-    }
-
-    decreases too_many - fitting
-
-    trial = bursts.encode(@waiting.first_changes(count), @options.costs)
-    trial_cycles = trial.cycles(@options.costs)
-    if trial_cycles <= @options.budget {
-      (fitting, list, cycles) = (count, trial, trial_cycles)
-    } else {
-      too_many = count
-    }
-
-    next = @waiting.boundary_between(fitting, too_many)
-  }
-
-  spec taken = @waiting.groups_before(fitting)
-  proof if fitting < @waiting.size {
-    next_boundary(@waiting, fitting, too_many)
-
-    // One more group wouldn't fit, and the first does, so this frame has at least that one.
-    prove not fits(combined(earlier[..taken + 1]), @options)
-    line.one_group_combined(earlier[..1])
-  }
-
-  @waiting.remove_front(fitting)
+  plan = plan_groups(@waiting, @options)
+  spec taken = @waiting.groups_before(plan.end)
+  @waiting.remove_front(plan.end)
   proof line.final_value_of_both(earlier[..taken], earlier[taken..])
   prove earlier[..taken] + earlier[taken..] == earlier and @sent_from(earlier) == earlier[..taken]
   @growth.record_frame(u8(@waiting.size), @options.patience)
-  Frame { commands: list, cycles, backlog: @waiting.size, is_falling_behind: @growth.is_warning }
+  Frame {
+    commands: plan.commands,
+    cycles: plan.cycles,
+    backlog: @waiting.size,
+    is_falling_behind: @growth.is_warning,
+  }
 }
