@@ -11,10 +11,11 @@ import ./src/backlog { Backlog }
 import ./src/bursts
 import ./src/commands
 import ./src/console { cycles_to_run, value_written }
-import ./src/limits { fits, says_why, why_too_large }
+import ./src/limits { cycles_for_one_cell, fits, says_why, why_too_large }
 import ./src/line { all_fit, cell_count, combined, final_value, joined }
 import ./src/patch { Patch }
 import ./src/plans { plan_groups }
+import ./src/redraw { Redraw }
 import ./src/trend { Trend }
 import ./src/video { last_value }
 
@@ -24,12 +25,15 @@ pub const palette_size = video.palette_size
 pub const palette_start = video.palette_start
 pub const memory_size = video.memory_size
 pub const capacity = commands.capacity
+pub const whole_map: video.Rectangle = video.whole_map
 
 pub type Column = video.Column
 pub type Row = video.Row
 pub type PaletteSlot = video.PaletteSlot
 pub type Address = video.Address
 pub type Memory = video.Memory
+pub type Picture = video.Picture
+pub type Rectangle = video.Rectangle
 pub type Write = video.Write
 pub type Kind = commands.Kind
 pub type Cost = commands.Cost
@@ -40,6 +44,8 @@ pub type CommandReader = commands.CommandReader
 pub type Patience = trend.Patience
 pub type Options = limits.Options
 pub type Refusal = limits.Refusal
+pub type RedrawRefusal = limits.RedrawRefusal
+pub type Tiles = redraw.Tiles
 
 // What to send in one pause. The queue has forgotten these writes, so run every frame, in order.
 pub data Frame {
@@ -49,8 +55,8 @@ pub data Frame {
   is_falling_behind: Bool,  // A warning that the backlog keeps growing.
 }
 
-// A plain value of 536 bytes, with nothing on the heap.
-pub type Queue { pub readonly options: Options, waiting: Backlog, growth: Trend }
+// A plain value of 680 bytes, with nothing on the heap.
+pub type Queue { pub readonly options: Options, waiting: Backlog, growth: Trend, area: Redraw }
   // No group is ever too large to send, so the queue can't get stuck.
   claim all_fit(@waiting.groups(), @options)
   claim every pub method { @options == old @options }
@@ -68,7 +74,7 @@ pub fn Queue.new(options: Options = Options {}) -> Queue {
   claim result.trend() == Trend.new()
   claim never allocates
 
-  Queue { options, waiting: Backlog.new(), growth: Trend.new() }
+  Queue { options, waiting: Backlog.new(), growth: Trend.new(), area: Redraw.new() }
 }
 
 // The number of writes that are waiting.
@@ -77,6 +83,11 @@ pub fn Queue.backlog(self) -> Size {
 
   @waiting.size
 }
+
+// The number of the redraw's cells that are waiting. They aren't part of the backlog.
+pub fn Queue.redraw_left(self) -> Size { @area.left }
+
+pub fn Queue.is_drained(self) -> Bool { @backlog() == 0 and @redraw_left() == 0 }
 
 // The line as it would be with a new group, if there were always room.
 internal spec fn Queue.groups_with(self, group: Patch) -> [Patch] {
@@ -126,7 +137,11 @@ pub fn Queue.write(edit self, write: Write) fails Refusal {
     if fits(group, @options) { line.joining_keeps_fit(@groups(), group, @options) }
   }
 
-  if Int(run.setup) + run.per_cell <= @options.budget and @waiting.add_lone(write) { return }
+  if Int(run.setup) + run.per_cell <= @options.budget and @waiting.add_lone(write) {
+    @area.drop(write.address)
+    return
+  }
+
   @write_group([write])
 }
 
@@ -163,6 +178,22 @@ pub fn Queue.write_group(edit self, writes: [Write]) fails Refusal {
     @growth.record_overflow()
     fail :full
   }
+
+  @area.drop_each(writes)
+}
+
+// Queues a write to each cell of a rectangle, to be sent in the cycles that the other writes leave
+// spare. It replaces a waiting redraw if it covers every cell that's left of it.
+pub fn Queue.redraw(edit self, rectangle: Rectangle, tiles: Tiles) fails RedrawRefusal {
+  claim never allocates
+  claim never panics
+  claim terminates
+
+  if rectangle.is_empty() { return }
+  cycles = cycles_for_one_cell(@options.costs)
+  if cycles > @options.budget { fail :over_budget(cycles) }
+  if not @area.is_inside(rectangle) { fail :busy }
+  @area = Redraw.of(rectangle, tiles)
 }
 
 // The groups at the front of an earlier line that are no longer waiting.

@@ -9,7 +9,7 @@ import ./console { cycles_to_run, is_in_burst, lists_join, price, is_well_formed
 import ./video { Address, Memory, columns, memory_size }
 
 // The most cells that a queue holds, and so the most that a list has to write. That's four whole
-// columns, and makes a queue 536 bytes.
+// columns, and takes 480 of a queue's bytes.
 pub const capacity = 120
 
 const header_size = 3

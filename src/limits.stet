@@ -1,9 +1,9 @@
-// A queue's options, and which groups are too large for them.
+// A queue's options, and which groups and redraws are too large for them.
 
 must not panic
 
 import ./bursts
-import ./commands { Costs, capacity }
+import ./commands { Cost, Costs, capacity }
 import ./console { cycles_to_run }
 import ./patch { Patch }
 import ./trend { Patience }
@@ -29,6 +29,20 @@ pub Refusal is Shown {
   }
 }
 
+// This is a type of its own, so that a game that never redraws has no new case to match.
+pub type RedrawRefusal =
+  | over_budget(Int)  // One cell alone needs this many cycles, which is more than a pause has.
+  | busy              // Another redraw has cells left that the new one doesn't cover.
+
+pub RedrawRefusal is Shown {
+  fn text(self) -> Text {
+    match self {
+      :over_budget(cycles) => "one cell needs {cycles} cycles, which is more than the budget"
+      :busy => "another redraw has cells left outside this one"
+    }
+  }
+}
+
 // What the console charges for the commands that are chosen for a group by itself.
 pub fn cycles_alone(group: Patch, costs: Costs) -> Int {
   require group.size <= capacity
@@ -38,6 +52,16 @@ pub fn cycles_alone(group: Patch, costs: Costs) -> Int {
 
   bursts.encode(group, costs).cycles(costs)
 }
+
+// What any one cell costs alone, which is by the cheapest kind of command.
+pub fn cycles_for_one_cell(costs: Costs) -> Int {
+  min(
+    min(with_one_cell(costs.horizontal_run), with_one_cell(costs.horizontal_fill)),
+    min(with_one_cell(costs.vertical_run), with_one_cell(costs.vertical_fill)),
+  )
+}
+
+fn with_one_cell(cost: Cost) -> Int { Int(cost.setup) + cost.per_cell }
 
 // Whether a group could be sent if it had a queue and a pause to itself.
 pub spec fn fits(group: Patch, options: Options) -> Bool {
