@@ -14,7 +14,7 @@ import ./src/console { cycles_to_run, value_written }
 import ./src/limits { cycles_for_one_cell, fits, says_why, why_too_large }
 import ./src/line { all_fit, cell_count, combined, final_value, joined }
 import ./src/patch { Patch }
-import ./src/plans { plan_groups }
+import ./src/plans { plan_groups, plan_redraw }
 import ./src/redraw { Redraw }
 import ./src/trend { Trend }
 import ./src/video { last_value }
@@ -53,6 +53,7 @@ pub data Frame {
   cycles: Int,
   backlog: Size,            // The number of writes that were carried over.
   is_falling_behind: Bool,  // A warning that the backlog keeps growing.
+  redraw_left: u32 = 0,     // The number of the redraw's cells that are still waiting.
 }
 
 // A plain value of 680 bytes, with nothing on the heap.
@@ -202,8 +203,9 @@ internal spec fn Queue.sent_from(self, earlier: [Patch]) -> [Patch] {
 }
 
 // Removes and returns what to send in the next pause. That's everything if it fits, and otherwise
-// groups from the front, up to a point where one more wouldn't fit.
-pub fn Queue.next_frame(edit self) -> Frame {
+// groups from the front, up to a point where one more wouldn't fit. If no group is left, a
+// redraw gets the spare cycles. One from a picture only goes ahead if the picture is passed here.
+pub fn Queue.next_frame(edit self, picture: read Picture? = none) -> Frame {
   spec earlier = (old self).groups()
 
   claim result.cycles == cycles_to_run(result.commands.bytes(), @options.costs)
@@ -240,9 +242,17 @@ pub fn Queue.next_frame(edit self) -> Frame {
   claim never panics
   claim terminates
 
-  plan = plan_groups(@waiting, @options)
-  spec taken = @waiting.groups_before(plan.end)
-  @waiting.remove_front(plan.end)
+  var plan = plan_groups(@waiting, @options)
+  sent = plan.end
+
+  // A redraw waits for every group, so no older write can land on top of it.
+  if sent == @waiting.size and @area.is_ready(picture) {
+    plan = plan_redraw(plan, @waiting.first_changes(sent), @area, picture, @options)
+    @area.drop_below(plan.end)
+  }
+
+  spec taken = @waiting.groups_before(sent)
+  @waiting.remove_front(sent)
   proof line.final_value_of_both(earlier[..taken], earlier[taken..])
   prove earlier[..taken] + earlier[taken..] == earlier and @sent_from(earlier) == earlier[..taken]
   @growth.record_frame(u8(@waiting.size), @options.patience)
@@ -251,5 +261,6 @@ pub fn Queue.next_frame(edit self) -> Frame {
     cycles: plan.cycles,
     backlog: @waiting.size,
     is_falling_behind: @growth.is_warning,
+    redraw_left: u32(@area.left),
   }
 }

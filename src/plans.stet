@@ -8,7 +8,9 @@ import ./commands { CommandList }
 import ./console { cycles_to_run, value_written }
 import ./limits { Options, fits }
 import ./line { all_fit, combined, final_value }
-import ./video { Address }
+import ./patch { Patch }
+import ./redraw { Redraw }
+import ./video { Address, Picture }
 
 // The commands for everything before `end`, and what they cost.
 pub data Plan { end: Size, commands: CommandList, cycles: Int }
@@ -107,4 +109,35 @@ pub fn plan_groups(waiting: Backlog, options: Options) -> Plan {
   }
 
   Plan { end: fitting, commands: list, cycles }
+}
+
+// Adds a redraw's cells to the plan for some groups, whose cells are `changes`. It takes them all
+// if they fit, and otherwise goes from the lowest address up to a point where one more wouldn't
+// fit. The new plan's end is an address.
+pub fn plan_redraw(
+  groups: Plan,
+  changes: Patch,
+  area: Redraw,
+  picture: read Picture?,
+  options: Options,
+) -> Plan {
+  var plan = Plan { ..groups, end: area.start() }
+  var next = area.reach(changes), too_far = next + 1
+
+  // More cells can cost less than a few, so the first try is with all that a frame has room for.
+  while plan.end + 1 < too_far {
+    decreases too_far - plan.end
+
+    commands = bursts.encode(area.laid_over(changes, next, picture), options.costs)
+    cycles = commands.cycles(options.costs)
+    if cycles <= options.budget {
+      plan = Plan { end: next, commands, cycles }
+    } else {
+      too_far = next
+    }
+
+    next = (plan.end + too_far) / 2
+  }
+
+  plan
 }

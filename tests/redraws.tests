@@ -1,7 +1,10 @@
 // Examples of redraws, through the public interface.
 
-import vblank { Cost, Costs, Options, Queue, Rectangle, RedrawRefusal, Write, whole_map }
-import ../src/drawing { across }
+import vblank {
+  Cost, Costs, Frame, Memory, Options, Picture, Queue, Rectangle, RedrawRefusal, Write, memory_size,
+  whole_map,
+}
+import ../src/drawing { across, describe, play }
 import ./games { cycles_alone }
 
 fn rows(first: Int, last: Int) -> Rectangle {
@@ -9,6 +12,32 @@ fn rows(first: Int, last: Int) -> Rectangle {
 }
 
 fn top_left(width: Size, height: Size) -> Rectangle { Rectangle { ..whole_map, width, height } }
+
+// Each tile is its column plus its row.
+fn diagonals() -> Picture {
+  var picture: Picture = [0; 960]
+  for cell in 0..960 { picture[cell] = u8(cell % 32 + cell / 32) }
+  picture
+}
+
+const unwritten = 255
+
+type Game { queue: Queue = Queue.new(), screen: Memory = [unwritten; memory_size] }
+
+fn Game.pause(edit self) -> Frame {
+  frame = @queue.next_frame(diagonals())
+  played = play(frame.commands.bytes(), @queue.options.costs)
+  for write in played.writes { @screen[write.address] = write.value }
+  expect frame.cycles == played.cycles and frame.redraw_left == @queue.redraw_left()
+  frame
+}
+
+// The kind, address and number of cells of each command.
+fn outline(frame: Frame) -> Text {
+  frame.commands.iter()
+    .map(command => "{command.kind.name} {command.address} x{command.count}")
+    .join("; ")
+}
 
 test "a redraw takes none of the places, and a full queue accepts one" {
   var queue = Queue.new()
@@ -75,4 +104,125 @@ test "a redraw's refusal says why" {
   expect "{RedrawRefusal.over_budget(32)}"
     == "one cell needs 32 cycles, which is more than the budget"
   expect "{RedrawRefusal.busy}" == "another redraw has cells left outside this one"
+}
+
+test "clearing the map takes 8 frames, with a fill in each" {
+  var game = Game {}
+  game.queue.redraw(whole_map, :tile(0))
+  expect game.queue.backlog() == 0 and game.queue.redraw_left() == 960
+  for done in 0..8 {
+    frame = game.pause()
+    expect outline(frame) == "horizontal_fill {120 * done} x120" and frame.cycles == 510
+    expect frame.redraw_left == 840 - 120 * done and not frame.is_falling_behind
+  }
+
+  expect game.screen[..960].all(tile => tile == 0)
+  expect game.screen[960..].all(color => color == unwritten)
+}
+
+test "a whole picture takes 14 frames, with a run in each" {
+  var game = Game {}
+  game.queue.redraw(whole_map, :picture)
+  for done in 0..14 {
+    frame = game.pause()
+    (cells, cycles) = if done < 13 { (72, 600) } else { (24, 216) }
+    expect outline(frame) == "horizontal_run {72 * done} x{cells}" and frame.cycles == cycles
+  }
+
+  expect game.queue.is_drained() and game.screen[..960] == diagonals()[..]
+}
+
+test "a color that's written before every frame of a redraw is in that frame" {
+  var game = Game {}
+  game.queue.redraw(whole_map, :picture)
+  for done in 0..15 {
+    game.queue.write(Write.color(3, 200))
+    frame = game.pause()
+    (cells, cycles) = if done < 14 { (68, 600) } else { (8, 120) }
+    expect outline(frame) == "horizontal_run {68 * done} x{cells}; horizontal_run 963 x1"
+    expect frame.cycles == cycles and game.screen[963] == 200 and not frame.is_falling_behind
+  }
+
+  expect game.queue.is_drained() and game.screen[..960] == diagonals()[..]
+}
+
+test "a redraw covers an earlier write, and not a later one" {
+  var game = Game {}
+  game.queue.write(Write.tile(5, 0, 9))
+  game.queue.redraw(top_left(10, 1), :tile(1))
+  game.queue.write(Write.tile(2, 0, 7))
+  expect game.queue.backlog() == 2 and game.queue.redraw_left() == 9
+  frame = game.pause()
+  expect outline(frame) == "horizontal_run 0 x10" and frame.cycles == 104
+  expect game.screen[..10] == [1, 1, 7, 1, 1, 1, 1, 1, 1, 1] and game.queue.is_drained()
+}
+
+test "a frame that carries a group over sends none of the redraw" {
+  var game = Game {}
+  for column in [0, 10, 20] {
+    game.queue.write_group(List.filled_by(30, row => Write.tile(column, row, u8(100 + row))))
+  }
+
+  game.queue.redraw(top_left(21, 1), :tile(0))
+  first = game.pause()
+  expect outline(first) == "vertical_run 0 x30; vertical_run 10 x30" and first.cycles == 536
+  expect first.backlog == 30 and first.redraw_left == 21
+  expect game.pause().cycles == 378 and game.queue.is_drained()
+  expect game.screen[..21].all(tile => tile == 0)
+}
+
+test "a new redraw needn't cover the cells that have been sent" {
+  var game = Game {}
+  game.queue.redraw(whole_map, :tile(0))
+  expect game.pause().redraw_left == 840
+  expect game.queue.redraw(rows(4, 29), :tile(1)) fails :busy
+  expect game.queue.redraw_left() == 840
+  game.queue.redraw(rows(3, 29), :tile(1))
+  expect game.queue.redraw_left() == 864
+  for _ in 0..8 { _ = game.pause() }
+  expect game.screen[..96].all(tile => tile == 0) and game.screen[96..960].all(tile => tile == 1)
+}
+
+test "with the budget for one cell, a redraw sends one in each frame" {
+  var queue = Queue.new(Options { budget: 31 })
+  expect queue.redraw(top_left(2, 2), :tile(5)) fails :over_budget(32)
+
+  queue = Queue.new(Options { budget: 32 })
+  queue.redraw(top_left(2, 2), :tile(5))
+  expect queue.write_group([Write.tile(0, 0, 8), Write.tile(1, 0, 9)]) fails :over_budget(40)
+  expect queue.redraw_left() == 4
+  for address in [0, 1, 32, 33] {
+    frame = queue.next_frame()
+    expect play(frame.commands.bytes(), Costs {}).writes
+      == [Write { address: u16(address), value: 5 }]
+    expect frame.cycles == 32
+  }
+
+  expect queue.is_drained()
+}
+
+test "all of a redraw is sent if it fits, even where a part of it wouldn't" {
+  var queue = Queue.new(Options { budget: 64 })
+  queue.write(Write.tile(0, 0, '-'))
+  queue.write(Write.tile(7, 0, '-'))
+  queue.redraw(Rectangle { column: 1, row: 0, width: 6, height: 1 }, :tile('-'))
+  expect describe(queue.next_frame().commands) == "horizontal_fill 0,0 8*-"
+}
+
+test "a frame's 120 cells include the groups', and one that both write counts once" {
+  var queue = Queue.new(Options { budget: 2000 })
+  queue.write_group(across(0, 0, "a".repeat(100)) + across(0, 30, "bbbb"))
+  queue.redraw(whole_map, :tile('-'))
+  frame = queue.next_frame()
+  expect describe(frame.commands) == "horizontal_fill 0,0 116*-; horizontal_fill 0,30 4*b"
+  expect frame.redraw_left == 960 - 116
+}
+
+test "a frame that isn't lent the picture sends just the writes" {
+  var queue = Queue.new()
+  queue.redraw(top_left(2, 1), :picture)
+  queue.write(Write.tile(5, 5, 'x'))
+  frame = queue.next_frame()
+  expect describe(frame.commands) == "horizontal_run 5,5 x" and frame.redraw_left == 2
+  expect queue.next_frame(diagonals()).redraw_left == 0
 }
