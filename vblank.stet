@@ -52,12 +52,18 @@ pub data Frame {
   commands: CommandList,
   cycles: Int,
   backlog: Size,            // The number of writes that were carried over.
-  is_falling_behind: Bool,  // A warning that the backlog keeps growing.
+  is_falling_behind: Bool,  // A warning that the backlog keeps growing, or the redraw is stalled.
   redraw_left: u32 = 0,     // The number of the redraw's cells that are still waiting.
 }
 
-// A plain value of 680 bytes, with nothing on the heap.
-pub type Queue { pub readonly options: Options, waiting: Backlog, growth: Trend, area: Redraw }
+// A plain value of 688 bytes, with nothing on the heap.
+pub type Queue {
+  pub readonly options: Options,
+  waiting: Backlog,
+  growth: Trend,
+  area: Redraw,
+  stalls: u8 = 0,  // The stalled frames that still count, up to the patience.
+}
   // No group is ever too large to send, so the queue can't get stuck.
   claim all_fit(@waiting.groups(), @options)
   claim every pub method { @options == old @options }
@@ -235,15 +241,15 @@ pub fn Queue.next_frame(edit self, picture: read Picture? = none) -> Frame {
   }
 
   claim result.backlog == @backlog() and result.backlog == cell_count(@groups())
-  claim if result.backlog == 0 { not result.is_falling_behind }
+  claim if @is_drained() { not result.is_falling_behind }
   claim @trend().follows((old self).trend(), result.backlog, @options.patience)
-  claim result.is_falling_behind == @trend().is_warning
+  claim result.is_falling_behind == (@trend().is_warning or @stalls >= @options.patience)
   claim never allocates
   claim never panics
   claim terminates
 
   var plan = plan_groups(@waiting, @options)
-  sent = plan.end
+  (sent, was_left) = (plan.end, @area.left)
 
   // A redraw waits for every group, so no older write can land on top of it.
   if sent == @waiting.size and @area.is_ready(picture) {
@@ -255,12 +261,20 @@ pub fn Queue.next_frame(edit self, picture: read Picture? = none) -> Frame {
   @waiting.remove_front(sent)
   proof line.final_value_of_both(earlier[..taken], earlier[taken..])
   prove earlier[..taken] + earlier[taken..] == earlier and @sent_from(earlier) == earlier[..taken]
+
+  // A frame that's catching up on the writes isn't stalled, but doesn't clear the count either.
+  if was_left == 0 or @area.left < was_left {
+    @stalls = 0
+  } else if @waiting.size >= @growth.rises.level and @stalls < @options.patience {
+    @stalls += 1
+  }
+
   @growth.record_frame(u8(@waiting.size), @options.patience)
   Frame {
     commands: plan.commands,
     cycles: plan.cycles,
     backlog: @waiting.size,
-    is_falling_behind: @growth.is_warning,
+    is_falling_behind: @growth.is_warning or @stalls >= @options.patience,
     redraw_left: u32(@area.left),
   }
 }

@@ -11,7 +11,7 @@ import ./trend { Patience }
 pub data Options {
   budget: u32 = 600,  // The cycles in one pause.
   costs: Costs = Costs {},
-  patience: Patience = 4,  // How many times the backlog has to grow before frames warn of it.
+  patience: Patience = 4,  // How often the backlog has to grow, or a redraw stall, for a warning.
 }
 
 pub type Refusal =

@@ -226,3 +226,75 @@ test "a frame that isn't lent the picture sends just the writes" {
   expect describe(frame.commands) == "horizontal_run 5,5 x" and frame.redraw_left == 2
   expect queue.next_frame(diagonals()).redraw_left == 0
 }
+
+// A group that takes a whole pause.
+fn long_run() -> List<Write> {
+  List.filled_by(72, i => Write { address: u16(i), value: u8(i) })
+}
+
+fn Queue.warns(edit self) -> Bool { @next_frame().is_falling_behind }
+
+test "frames warn when the writes leave a redraw no cycles, even with a backlog of 0" {
+  var game = Game {}
+  game.queue.redraw(rows(10, 29), :tile(0))
+  for done in 0..4 {
+    game.queue.write_group(long_run())
+    frame = game.pause()
+    expect frame.cycles == 600 and frame.backlog == 0 and frame.redraw_left == 640
+    expect frame.is_falling_behind == (done == 3)
+  }
+
+  last = game.pause()
+  expect last.cycles == 510 and last.redraw_left == 520 and not last.is_falling_behind
+}
+
+// Plays a game with a redraw waiting, in which a pause sends one cell. Before each frame, it writes
+// this many new cells. Marks each frame that warns with a "!".
+fn warnings_for(loads: [Size], patience: u8) -> Text {
+  var queue = Queue.new(Options { budget: 32, patience }), written = 0, marks = ""
+  queue.redraw(rows(29, 29), :tile(0))
+  for load in loads {
+    for _ in 0..load {
+      queue.write(Write { address: u16(written * 3), value: '*' })
+      written += 1
+    }
+
+    marks.push(if queue.warns() { '!' } else { '.' })
+  }
+
+  marks
+}
+
+test "a frame that catches up on the writes isn't stalled, but the earlier ones still count" {
+  expect warnings_for([6, 0, 0, 0, 0, 0, 0], 2) == "......."
+  expect warnings_for([3, 0, 1, 0, 1, 0, 1], 3) == "....!.."
+  expect warnings_for([3, 1, 0, 0, 0], 2) == ".!!!."
+}
+
+test "the count of stalled frames reaches any patience, and stays there" {
+  expect warnings_for(List.filled(300, 1), 255) == ".".repeat(254) + "!".repeat(46)
+}
+
+test "stalled frames count across redraws, until a frame finds none waiting" {
+  var queue = Queue.new(Options { patience: 2 })
+  queue.redraw(top_left(1, 1), :picture)
+  expect not queue.warns()
+  queue.redraw(top_left(2, 1), :picture)
+  expect queue.warns()
+
+  queue.write_group(across(0, 0, "ab"))
+  queue.redraw(top_left(1, 1), :picture)
+  expect queue.warns()
+
+  queue.write(Write.tile(0, 0, 'c'))
+  expect not queue.warns()
+  queue.redraw(top_left(1, 1), :picture)
+  expect not queue.warns()
+}
+
+test "a refused redraw doesn't count toward the warning" {
+  var queue = Queue.new(Options { patience: 1 })
+  queue.redraw(whole_map, :tile(0))
+  expect queue.redraw(rows(0, 0), :tile(1)) fails :busy
+  expect not queue.warns()
+}
