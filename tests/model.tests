@@ -2,9 +2,11 @@
 // games in rules.tests give each group its own values. These share two, so fills span groups.
 
 import random
-import vblank { Options, Queue, Refusal, Write }
+import vblank { Options, Picture, Queue, RedrawRefusal, Refusal, Write }
 import ../src/drawing { Block, Pattern, play }
-import ./games { Step, cycles_alone, offer, random_block, random_costs }
+import ./games {
+  Area, Step, cycles_alone, offer, offer_redraw, random_area, random_block, random_costs,
+}
 
 type Cells = Map<Int, u8>
 
@@ -23,7 +25,13 @@ fn why_too_large(cells: Cells, options: Options) -> Refusal? {
   if cycles > options.budget { :over_budget(cycles) } else { none }
 }
 
-type Model { options: Options, groups: List<Cells> = [] }
+type Model {
+  options: Options,
+  groups: List<Cells> = [],
+  redraw: List<Write> = [],  // The cells that are left, lowest address first.
+  last_backlog: Int = 0,
+  stalls: Int = 0,
+}
 
 fn Model.backlog(self) -> Int { @groups.sum(group => group.size) }
 
@@ -42,6 +50,17 @@ fn Model.offer(edit self, writes: [Write]) -> Refusal? {
   others.insert(place, group)
   if others.sum(each_group => each_group.size) > 120 { return :full }
   @groups = others
+  @redraw.retain(cell => not writes.any(write => write.address == cell.address))
+  none
+}
+
+fn Model.offer_redraw(edit self, writes: [Write]) -> RedrawRefusal? {
+  if writes.is_empty() { return none }
+  cycles = cycles_alone(writes[..1], @options.costs)
+  if cycles > @options.budget { return :over_budget(cycles) }
+  cells = cells_of(writes)
+  if not @redraw.all(write => cells.has(write.address)) { return :busy }
+  @redraw = copy writes
   none
 }
 
@@ -53,20 +72,58 @@ fn Model.first_changes(self, count: Int) -> Cells {
 
 fn Model.fit(self, count: Int) -> Bool { why_too_large(@first_changes(count), @options) is none }
 
-type Game { queue: Queue, model: Model, spanning_fills: Int = 0 }
+// Every group, and then the redraw's first cells.
+fn Model.with_redraw(self, count: Int) -> Cells {
+  overlaid(@first_changes(@groups.size), cells_of(@redraw[..count]))
+}
+
+fn Model.redraw_fits(self, count: Int) -> Bool {
+  why_too_large(@with_redraw(count), @options) is none
+}
+
+fn Model.end_frame(edit self, sent: Int, drawn: Int) {
+  @groups.remove_range(0, sent)
+  if drawn > 0 or @redraw.is_empty() {
+    @stalls = 0
+  } else if @backlog() >= @last_backlog {
+    @stalls += 1
+  }
+
+  @redraw.remove_range(0, drawn)
+  @last_backlog = @backlog()
+}
+
+type Game {
+  queue: Queue,
+  twin: Queue,  // This is given the same writes, and no redraws.
+  model: Model,
+  picture: Picture = [0; 960],
+  spanning_fills: Int = 0,
+  shared_frames: Int = 0,  // Those with both groups and a part of a redraw.
+  stall_warnings: Int = 0,
+}
 
 fn Game.new(options: Options) -> Game {
-  Game { queue: Queue.new(options), model: Model { options } }
+  Game { queue: Queue.new(options), twin: Queue.new(options), model: Model { options } }
 }
 
 fn Game.draw(edit self, block: Block) {
   writes = block.writes().map(write => Write { ..write, value: write.value % 2 })
-  expect offer(edit @queue, writes) == @model.offer(writes)
-  expect @queue.backlog() == @model.backlog()
+  refusal = offer(edit @queue, writes)
+  expect refusal == @model.offer(writes) and refusal == offer(edit @twin, writes)
+  expect @queue.backlog() == @model.backlog() and @queue.redraw_left() == @model.redraw.size
+}
+
+fn Game.redraw(edit self, area: Area) {
+  writes = area.writes(0)
+  refusal = offer_redraw(edit @queue, area, 0)
+  expect refusal == @model.offer_redraw(writes)
+  expect @queue.backlog() == @model.backlog() and @queue.redraw_left() == @model.redraw.size
+  if refusal is none and writes.size > 0 { @picture = area.picture(0) }
 }
 
 fn Game.show_frame(edit self) {
-  frame = @queue.next_frame()
+  frame = @queue.next_frame(@picture)
   played = play(frame.commands.bytes(), @model.options.costs)
   expect played.cycles == frame.cycles and played.cycles <= @model.options.budget
 
@@ -76,7 +133,18 @@ fn Game.show_frame(edit self) {
   while @model.groups[sent..].sum(group => group.size) > frame.backlog { sent += 1 }
   expect sent == waiting or (sent > 0 and not @model.fit(sent + 1) and not @model.fit(waiting))
 
-  changes = @model.first_changes(sent)
+  // It also chooses how much of the redraw to send.
+  left = @model.redraw.size
+  drawn = left - frame.redraw_left
+  if sent < waiting {
+    expect drawn == 0
+  } else if drawn < left {
+    expect not @model.redraw_fits(drawn + 1) and not @model.redraw_fits(left)
+    expect drawn > 0 or waiting > 0
+  }
+
+  changes = if drawn > 0 { @model.with_redraw(drawn) } else { @model.first_changes(sent) }
+  expect changes.size <= 120
   expect cells_of(played.writes) == changes and played.writes.size == changes.size
 
   for command in frame.commands.iter() {
@@ -85,12 +153,21 @@ fn Game.show_frame(edit self) {
     @spanning_fills += Int(not @model.groups.any(group => group.has(first) and group.has(second)))
   }
 
-  @model.groups.remove_range(0, sent)
+  @model.end_frame(sent, drawn)
   expect frame.backlog == @model.backlog() and frame.backlog == @queue.backlog()
+  expect frame.redraw_left == @queue.redraw_left()
+
+  usual = @twin.next_frame()
+  is_stalled = @model.stalls >= @model.options.patience
+  expect frame.backlog == usual.backlog
+  expect frame.is_falling_behind == (usual.is_falling_behind or is_stalled)
+  expect drawn > 0 or frame.commands.bytes() == usual.commands.bytes()
+  @shared_frames += Int(sent > 0 and 0 < drawn < left)
+  @stall_warnings += Int(is_stalled and not usual.is_falling_behind)
 }
 
 fn Game.drain(edit self) {
-  while @model.backlog() > 0 { @show_frame() }
+  while @model.backlog() > 0 or @model.redraw.size > 0 { @show_frame() }
   @show_frame()
 }
 
@@ -100,6 +177,7 @@ test "the queue agrees with a plain list of groups" (options: Options, steps: Li
     match step {
       :draw(block) => game.draw(block)
       :draw_corner(block) => game.draw(Block { ..block, width: 1, height: 1 })
+      :redraw(area) => game.redraw(area)
       :frame => game.show_frame()
     }
   }
@@ -135,4 +213,38 @@ test "long games do have fills that span groups" {
   }
 
   expect spanning_fills >= 20
+}
+
+fn long_game_with_redraws(edit rng: random.Rng, options: Options) -> Game {
+  var game = Game.new(options)
+  largest = 1 + rng.below(7)
+  steps_per_frame = 1 + rng.below(8)
+  for _ in 0..60 {
+    if rng.below(steps_per_frame) == 0 { game.show_frame() }
+    if rng.below(6) == 0 { game.redraw(random_area(edit rng)) }
+    game.draw(Block { ..random_block(edit rng, largest), pattern: Pattern.all[rng.below(2)] })
+  }
+
+  game.drain()
+  game
+}
+
+test "the queue agrees with a plain list in a long game with redraws" (seed: u64) {
+  set_time_limit(120s)
+
+  var rng = random.new(seed)
+  (budget, patience) = (u32(20 + rng.below(700)), u8(1 + rng.below(4)))
+  options = Options { budget, costs: random_costs(edit rng), patience }
+  _ = long_game_with_redraws(edit rng, options)
+}
+
+test "long games do share frames with redraws, and warn of stalls" {
+  var rng = random.new(1), shared_frames = 0, stall_warnings = 0
+  for _ in 0..10 {
+    game = long_game_with_redraws(edit rng, Options { budget: 150, patience: 2 })
+    shared_frames += game.shared_frames
+    stall_warnings += game.stall_warnings
+  }
+
+  expect shared_frames >= 20 and stall_warnings >= 20
 }

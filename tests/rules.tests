@@ -2,12 +2,14 @@
 // the screen.
 
 import random
-import vblank { Memory, Options, Queue, Write, memory_size }
+import vblank { Memory, Options, Picture, Queue, Write, memory_size }
 import ../src/drawing { Block, play }
-import ./games { Step, cycles_alone, offer, random_block, random_costs }
+import ./games {
+  Area, Step, cycles_alone, offer, offer_redraw, random_area, random_block, random_costs,
+}
 
-// A value's upper bits are the number of the group that wrote it, so the screen shows whose each
-// cell is. The lowest bit is left for the pattern.
+// A value's upper bits are the number of the group or redraw that wrote it, so the screen shows
+// whose each cell is. The lowest bit is left for the pattern.
 const max_groups = 127
 
 fn author(value: u8) -> Int { value / 2 }
@@ -19,6 +21,7 @@ type Game {
   queue: Queue,
   screen: Memory = [0; memory_size],
   direct: Memory = [0; memory_size],  // The plain version, which makes each write at once.
+  picture: Picture = [0; 960],
   accepted: Int = 0,
   awaited: List<Awaited> = [],
 }
@@ -42,7 +45,8 @@ fn Game.draw(edit self, block: Block) {
   }
 
   if refusal is not none {
-    expect drained(@queue) == drained(before)
+    expect drained(@queue, @picture) == drained(before, @picture)
+    expect @queue.redraw_left() == before.redraw_left()
     return
   }
 
@@ -54,18 +58,34 @@ fn Game.draw(edit self, block: Block) {
   @awaited.push(Awaited { number, writes, frames_left })
 }
 
-fn drained(take queue: Queue) -> List<List<u8>> {
+fn Game.redraw(edit self, area: Area) {
+  if @accepted == max_groups { return }
+  base = u8((@accepted + 1) * 2)
+  before = copy @queue
+  if offer_redraw(edit @queue, area, base) is not none or area.rectangle().is_empty() {
+    expect @queue == before
+    return
+  }
+
+  for write in area.writes(base) { @direct[write.address] = write.value }
+  @picture = area.picture(base)
+  @accepted += 1
+}
+
+// The frames that send the backlog.
+fn drained(take queue: Queue, picture: Picture) -> List<List<u8>> {
   var frames = List<List<u8>>()
-  while queue.backlog() > 0 { frames.push(copy queue.next_frame().commands.bytes()) }
+  while queue.backlog() > 0 { frames.push(copy queue.next_frame(picture).commands.bytes()) }
   frames
 }
 
 fn Game.show_frame(edit self) {
-  before = @queue.backlog()
-  frame = @queue.next_frame()
+  (before, was_left) = (@queue.backlog(), @queue.redraw_left())
+  frame = @queue.next_frame(@picture)
   played = play(frame.commands.bytes(), @queue.options.costs)
   expect played.cycles == frame.cycles and played.cycles <= @queue.options.budget
   expect frame.backlog == @queue.backlog() and (frame.backlog < before or before == 0)
+  expect frame.redraw_left < was_left or was_left == 0 or before > 0
 
   var applied = copy @screen
   frame.commands.apply(edit applied)
@@ -84,11 +104,17 @@ fn Game.show_frame(edit self) {
     expect group.frames_left > 0
   }
 
-  if frame.backlog == 0 { expect @screen == @direct }
+  if frame.backlog == 0 { expect @cells_behind() == frame.redraw_left }
+}
+
+fn Game.cells_behind(self) -> Int {
+  var count = 0
+  for cell, value in @screen { count += Int(value != @direct[cell]) }
+  count
 }
 
 fn Game.drain(edit self) {
-  while @queue.backlog() > 0 { @show_frame() }
+  while not @queue.is_drained() { @show_frame() }
   expect @screen == @direct
 }
 
@@ -98,6 +124,7 @@ test "the rules hold with any budget and costs" (options: Options, steps: List<S
     match step {
       :draw(block) => game.draw(block)
       :draw_corner(block) => game.draw(Block { ..block, width: 1, height: 1 })
+      :redraw(area) => game.redraw(area)
       :frame => game.show_frame()
     }
   }
@@ -116,6 +143,23 @@ test "the rules hold in a long game with a tight budget" (seed: u64) {
   steps_per_frame = 2 + rng.below(30)
   for _ in 0..130 {
     if rng.below(steps_per_frame) == 0 { game.show_frame() }
+    game.draw(random_block(edit rng, largest))
+  }
+
+  game.drain()
+}
+
+test "the rules hold in a long game with redraws" (seed: u64) {
+  set_time_limit(120s)
+
+  var rng = random.new(seed)
+  costs = random_costs(edit rng)
+  var game = Game { queue: Queue.new(Options { budget: u32(20 + rng.below(700)), costs }) }
+  largest = 1 + rng.below(7)
+  steps_per_frame = 1 + rng.below(8)
+  for _ in 0..60 {
+    if rng.below(steps_per_frame) == 0 { game.show_frame() }
+    if rng.below(6) == 0 { game.redraw(random_area(edit rng)) }
     game.draw(random_block(edit rng, largest))
   }
 
