@@ -1,6 +1,7 @@
 // Times the queue on an ordinary frame, and on the most work that it can be given.
 
-import vblank { Options, Queue, Write, capacity }
+import arrays
+import vblank { Options, Picture, Queue, Rectangle, Write, capacity, whole_map }
 import extra/timing
 
 // A queueful of different values, `step` addresses apart.
@@ -34,6 +35,18 @@ fn with_group(start: Queue, group: [Write]) -> Int {
   queue.backlog()
 }
 
+fn loading(take queue: Queue, rectangle: Rectangle) -> Queue {
+  queue.redraw(rectangle, :picture)
+  queue
+}
+
+// Writes a score, and sends it with the next part of a level.
+fn loading_frame(start: Queue, level: Picture) -> Int {
+  var queue = copy start
+  queue.write_group(arrays.map([0, 1, 2, 3], digit => Write.tile(20 + digit, 0, u8('0' + digit))))
+  queue.next_frame(level).cycles
+}
+
 fn main() {
   column = timing.inputs([List.filled_by(28, i => Write.tile(7, 2 + i, u8(i / 9)))])
   scattered = timing.inputs([spaced(7)])
@@ -42,6 +55,11 @@ fn main() {
   unlimited = Queue.new(Options { budget: u32.max_value() })
   roomy = timing.inputs([queue_of(spaced(1), Options { budget: 2000 })])
   cover = spaced(1)
+  var level: Picture = [0; 960]
+  for cell in 0..960 { level[cell] = u8(cell % 32 + cell / 32) }
+  idle = timing.inputs([Queue.new()])
+  wide = timing.inputs([loading(Queue.new(), Rectangle { ..whole_map, row: 1, height: 29 })])
+  narrow = timing.inputs([loading(Queue.new(), Rectangle { ..whole_map, width: 4 })])
 
   report = timing.run((edit bench) => {
     bench.time("write and send an ordinary frame", column, ordinary_frame)
@@ -50,6 +68,17 @@ fn main() {
     bench.time("a frame from 120 scattered cells", full_of_scattered, queue => first_frame(queue))
     bench.time("a group of 120 scattered cells", scattered, group => with_group(unlimited, group))
     bench.time("a group that supersedes 120 writes", roomy, queue => with_group(queue, cover))
+    bench.time(
+      "ask to redraw the whole map",
+      idle,
+      queue => loading(queue, whole_map).redraw_left(),
+    )
+    bench.time("a frame of a level, with a score", wide, queue => loading_frame(queue, level))
+    bench.time(
+      "a frame of four columns, with a score",
+      narrow,
+      queue => loading_frame(queue, level),
+    )
   })
 
   Console.print(report.text())

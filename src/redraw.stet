@@ -79,7 +79,7 @@ pub fn Redraw.is_inside(self, rectangle: Rectangle) -> Bool {
 
 // Takes a cell out of the redraw, if it's there.
 pub fn Redraw.drop(edit self, cell: Address) {
-  if not @has(cell) { return }
+  if @left == 0 or not @has(cell) { return }
   bitmap.remove(edit @cells, cell)
   @left -= 1
 }
