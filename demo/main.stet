@@ -1,7 +1,7 @@
 // A scene from a small game. It prints each pause's commands, and the screen as it changes.
 
 import random
-import vblank { Frame, Memory, Options, Queue, Write, columns, memory_size }
+import vblank { Frame, Memory, Options, Picture, Queue, Write, columns, memory_size, whole_map }
 
 const budget = 480
 const visible_rows = 9
@@ -18,15 +18,16 @@ fn picture(left: Int, top: Int, lines: [Str]) -> List<Write> {
 
 type Game { queue: Queue, memory: Memory = [' '; memory_size], frames: Int = 0 }
 
-fn Game.pause(edit self) -> Frame {
-  frame = @queue.next_frame()
+fn Game.pause(edit self, level: read Picture? = none) -> Frame {
+  frame = @queue.next_frame(level)
   frame.commands.apply(edit @memory)
   @frames += 1
 
   meter = "#".repeat(frame.cycles * 20 / budget).pad_end(20, '.')
   warning = if frame.is_falling_behind { ", FALLING BEHIND" } else { "" }
   usage = "{frame.cycles} cycles, {frame.commands.bytes().size} bytes, {frame.backlog} waiting"
-  Console.print("frame {@frames.zero_pad(2)} [{meter}] {usage}{warning}")
+  progress = if level is none { "" } else { ", {frame.redraw_left} to redraw" }
+  Console.print("frame {@frames.zero_pad(2)} [{meter}] {usage}{progress}{warning}")
   frame
 }
 
@@ -83,6 +84,39 @@ fn Game.snow(edit self) {
   @print_screen()
 }
 
+fn cave() -> Picture {
+  lines: [Str; 8] = [
+    "################################",
+    "####  V   ########  V  V  ######",
+    "##          ####             ###",
+    "#     *              *         #",
+    "#    ===      *     ===        #",
+    "#            ===            [] #",
+    "##    ^^            ^      _[]_#",
+    "####~~~~~~######~~~~~~~#########",
+  ]
+
+  var level: Picture = ['#'; 960]
+  for write in picture(0, 0, lines) { level[write.address] = write.value }
+  level
+}
+
+fn Game.enter_cave(edit self) {
+  Console.print("\nThe next level is one redraw, and the score goes on counting while it loads.")
+  level = cave()
+  @queue.redraw(whole_map, :picture)
+
+  var score = 250
+  while not @queue.is_drained() {
+    score += 10
+    @queue.write_group(picture(22, 0, ["SCORE {score}"]))
+    _ = @pause(level)
+    if score == 270 { @print_screen() }
+  }
+
+  @print_screen()
+}
+
 fn main() {
   var game = Game { queue: Queue.new(Options { budget }) }
   game.load_level()
@@ -90,4 +124,6 @@ fn main() {
 
   sign = picture(0, 1, ["THE ROAD NORTH IS CLOSED BY SNOW", "PLEASE ASK FOR A ROOM AT THE INN"])
   game.queue.write_group(sign) catch refusal { Console.print("\nA sign is refused: {refusal}.") }
+
+  game.enter_cave()
 }
