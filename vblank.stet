@@ -64,8 +64,9 @@ pub type Queue {
   area: Redraw,
   stalls: u8 = 0,  // The stalled frames that still count, up to the patience.
 }
-  // No group is ever too large to send, so the queue can't get stuck.
+  // No group or cell of a redraw is ever too large to send, so the queue can't get stuck.
   claim all_fit(@waiting.groups(), @options)
+  claim @area.left == 0 or cycles_for_one_cell(@options.costs) <= @options.budget
   claim every pub method { @options == old @options }
 
 // The groups that are waiting, from the front of the line.
@@ -73,12 +74,21 @@ internal spec fn Queue.groups(self) -> [Patch] { @waiting.groups() }
 
 internal spec fn Queue.trend(self) -> Trend { @growth }
 
-// What draining the queue would leave in a cell, or none if no write to it is waiting.
-pub spec fn Queue.pending(self, cell: Address) -> u8? { final_value(@groups(), cell) }
+internal spec fn Queue.waiting_redraw(self) -> Redraw { @area }
+
+internal spec fn Queue.stalled_frames(self) -> Int { @stalls }
+
+// What draining the queue with this picture would leave in a cell, or none if it wouldn't write it.
+pub spec fn Queue.pending_with(self, cell: Address, picture: read Picture?) -> u8? {
+  @area.get(cell, picture) else final_value(@groups(), cell)
+}
+
+// The same, for a game that lends no picture.
+pub spec fn Queue.pending(self, cell: Address) -> u8? { @pending_with(cell, none) }
 
 pub fn Queue.new(options: Options = Options {}) -> Queue {
-  claim result.options == options and result.backlog() == 0
-  claim result.trend() == Trend.new()
+  claim result.options == options and result.is_drained()
+  claim result.trend() == Trend.new() and result.stalls == 0
   claim never allocates
 
   Queue { options, waiting: Backlog.new(), growth: Trend.new(), area: Redraw.new() }
@@ -123,16 +133,19 @@ pub fn Queue.write(edit self, write: Write) fails Refusal {
   claim succeeds == (old self).accepts(group)
   claim if succeeds { @groups() == (old self).groups_with(group) }
   claim if succeeds {
-    every cell: Address {
-      @pending(cell) == if cell == write.address { write.value } else { (old self).pending(cell) }
+    every cell: Address, picture: Picture? {
+      @pending_with(cell, picture)
+        == if cell == write.address { write.value } else { (old self).pending_with(cell, picture) }
     }
   }
+
+  claim if succeeds { @area.is_without(old @area, group) } else { @area == old @area }
 
   claim if fails refusal {
     (old self).is_reason(refusal, group) and identical(@waiting, old @waiting)
   }
 
-  claim @trend().has_noted((old self).trend(), fails :full)
+  claim @trend().has_noted((old self).trend(), fails :full) and @stalls == old @stalls
   claim never allocates
   claim never panics
   claim terminates
@@ -159,16 +172,19 @@ pub fn Queue.write_group(edit self, writes: [Write]) fails Refusal {
   claim succeeds == (old self).accepts(offered)
   claim if succeeds { @groups() == (old self).groups_with(offered) }
   claim if succeeds {
-    every cell: Address {
-      @pending(cell) == (last_value(writes, cell) else (old self).pending(cell))
+    every cell: Address, picture: Picture? {
+      @pending_with(cell, picture)
+        == (last_value(writes, cell) else (old self).pending_with(cell, picture))
     }
   }
+
+  claim if succeeds { @area.is_without(old @area, offered) } else { @area == old @area }
 
   claim if fails refusal {
     (old self).is_reason(refusal, offered) and identical(@waiting, old @waiting)
   }
 
-  claim @trend().has_noted((old self).trend(), fails :full)
+  claim @trend().has_noted((old self).trend(), fails :full) and @stalls == old @stalls
   claim never allocates
   claim never panics
   claim terminates
@@ -192,6 +208,23 @@ pub fn Queue.write_group(edit self, writes: [Write]) fails Refusal {
 // Queues a write to each cell of a rectangle, to be sent in the cycles that the other writes leave
 // spare. It replaces a waiting redraw if it covers every cell that's left of it.
 pub fn Queue.redraw(edit self, rectangle: Rectangle, tiles: Tiles) fails RedrawRefusal {
+  spec one_cell = cycles_for_one_cell((old @options).costs)
+  spec is_covered = every cell: Address { rectangle.has(cell) or not (old @area).has(cell) }
+
+  claim succeeds == (rectangle.is_empty() or (one_cell <= @options.budget and is_covered))
+  claim if fails refusal {
+    refusal == if one_cell > @options.budget { :over_budget(one_cell) } else { :busy }
+  }
+
+  claim if fails or rectangle.is_empty() {
+    identical(self, old self)
+  } else {
+    @redraw_left() == rectangle.width * rectangle.height
+      and @area.tiles == tiles
+      and every cell: Address { @area.has(cell) == rectangle.has(cell) }
+  }
+
+  claim identical(self, Queue { ..old self, area: @area })
   claim never allocates
   claim never panics
   claim terminates
@@ -208,11 +241,15 @@ internal spec fn Queue.sent_from(self, earlier: [Patch]) -> [Patch] {
   earlier[..max(earlier.size - @groups().size, 0)]
 }
 
+// Whether some of an earlier redraw is no longer waiting.
+spec fn Queue.has_drawn(self, earlier: Redraw) -> Bool { @area.left < earlier.left }
+
 // Removes and returns what to send in the next pause. That's everything if it fits, and otherwise
 // groups from the front, up to a point where one more wouldn't fit. If no group is left, a
 // redraw gets the spare cycles. One from a picture only goes ahead if the picture is passed here.
 pub fn Queue.next_frame(edit self, picture: read Picture? = none) -> Frame {
   spec earlier = (old self).groups()
+  spec redrawing = old @area
 
   claim result.cycles == cycles_to_run(result.commands.bytes(), @options.costs)
   claim result.cycles <= @options.budget
@@ -225,22 +262,53 @@ pub fn Queue.next_frame(edit self, picture: read Picture? = none) -> Frame {
       and not fits(combined(@sent_from(earlier) + [left_out]), @options)
   }
 
-  // The commands write those groups' cells, and no others.
-  claim if earlier.is_empty() {
+  // If that's every group, it adds the redraw's cells, from the lowest address up to
+  // `@area.start()`.
+  claim @area.is_rest_of(redrawing)
+  claim if @has_drawn(redrawing) { @groups().is_empty() and redrawing.is_ready(picture) }
+  claim if earlier.is_empty() and redrawing.is_ready(picture) { @has_drawn(redrawing) }
+  claim if @groups().is_empty() and @area.is_ready(picture) {
+    not fits(redrawing.laid_over(combined(earlier), palette_start, picture), @options)
+      and not fits(redrawing.laid_over(combined(earlier), @area.start() + 1, picture), @options)
+  }
+
+  // The commands write those cells, and no others.
+  claim if @has_drawn(redrawing) {
+    fits(redrawing.laid_over(combined(earlier), @area.start(), picture), @options)
+      and result.commands == bursts.encode(
+        redrawing.laid_over(combined(earlier), @area.start(), picture),
+        @options.costs,
+      )
+  } else if earlier.is_empty() {
     result.commands.bytes().is_empty()
   } else {
     result.commands == bursts.encode(combined(@sent_from(earlier)), @options.costs)
   }
 
   claim every cell: Address {
-    value_written(result.commands.bytes(), cell) == final_value(@sent_from(earlier), cell)
+    value_written(result.commands.bytes(), cell)
+      == if redrawing.has(cell) and not @area.has(cell) {
+        redrawing.get(cell, picture)
+      } else {
+        final_value(@sent_from(earlier), cell)
+      }
   }
 
   claim every cell: Address {
-    (old self).pending(cell) == (@pending(cell) else value_written(result.commands.bytes(), cell))
+    (old self).pending_with(cell, picture)
+      == (@pending_with(cell, picture) else value_written(result.commands.bytes(), cell))
   }
 
   claim result.backlog == @backlog() and result.backlog == cell_count(@groups())
+  claim result.redraw_left == @redraw_left()
+  claim @stalls
+    == if @has_drawn(redrawing) or redrawing.left == 0 {
+      0
+    } else {
+      old @stalls
+        + Int(result.backlog >= (old self).trend().rises.level and old @stalls < @options.patience)
+    }
+
   claim if @is_drained() { not result.is_falling_behind }
   claim @trend().follows((old self).trend(), result.backlog, @options.patience)
   claim result.is_falling_behind == (@trend().is_warning or @stalls >= @options.patience)

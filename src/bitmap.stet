@@ -161,3 +161,10 @@ pub proof fn counts_its_cells(bitmap: Bitmap, position: Int, end: Int) {
 
   if end > 0 { counts_its_cells(bitmap, position, end - 1) }
 }
+
+pub proof fn none_are_counted(bitmap: Bitmap, end: Int) {
+  decreases end
+  claim count_below(bitmap, end) == 0 or any position in 0..end { holds(bitmap, position) }
+
+  if end > 0 { none_are_counted(bitmap, end - 1) }
+}

@@ -22,6 +22,10 @@ fn Axis.convert(self, position: Position) -> Position {
   if self is :horizontal { position } else { transposed(position) }
 }
 
+spec fn Axis.one_cell(self, costs: Costs) -> Int {
+  min(price(costs.of_kind(@run), 1), price(costs.of_kind(@fill), 1))
+}
+
 // A choice of axis for each cell. The horizontal ones are by row, and the vertical ones by column.
 data Layout { horizontal: Bitmap, vertical: Bitmap }
 
@@ -57,6 +61,12 @@ pub fn encode(patch: Patch, costs: Costs) -> CommandList {
   // Nor is it worse than any one strategy for the whole patch.
   claim every strategy: Strategy {
     cycles_to_run(result.bytes(), costs) <= strategy.layout(patch).cycles(patch.values, costs)
+  }
+
+  // One cell gets the cheapest kind of command.
+  claim if patch.size == 1 {
+    cycles_to_run(result.bytes(), costs)
+      == min(Axis.horizontal.one_cell(costs), Axis.vertical.one_cell(costs))
   }
 
   claim cycles_to_run(result.bytes(), costs)
@@ -263,6 +273,7 @@ inline fn split(axis: Axis, cells: Bitmap, values: Memory, costs: Costs) -> Spli
   claim result.cycles == total_price(result.bursts[..result.size], costs)
   claim 0 <= result.cycles <= result.size << 17
   claim result.cycles <= result.size * price(costs.of_kind(axis.run), 1)
+  claim if result.size == 1 { result.cycles == axis.one_cell(costs) }
   claim result.is_shared_out(axis, cells, values, costs, 0)
   claim never panics
   claim terminates
@@ -287,6 +298,7 @@ inline fn split(axis: Axis, cells: Bitmap, values: Memory, costs: Costs) -> Spli
     invariant 0 <= plan.cycles <= plan.size << 17 and 0 <= run.cycles and 0 <= fill.cycles
     invariant 0 <= run.count <= plan.size and 0 <= fill.count <= plan.size
     invariant plan.cycles <= plan.size * price(run_cost, 1)
+    invariant if plan.size == 1 { plan.cycles == axis.one_cell(costs) }
     invariant start == walk.end and plan.is_shared_out(axis, cells, values, costs, start)
     invariant are_margins(
       run.cycles - plan.cycles,

@@ -55,6 +55,10 @@ pub fn cycles_alone(group: Patch, costs: Costs) -> Int {
 
 // What any one cell costs alone, which is by the cheapest kind of command.
 pub fn cycles_for_one_cell(costs: Costs) -> Int {
+  claim every group: Patch {
+    if group.size == 1 { result == cycles_alone(group, costs) }
+  }
+
   min(
     min(with_one_cell(costs.horizontal_run), with_one_cell(costs.horizontal_fill)),
     min(with_one_cell(costs.vertical_run), with_one_cell(costs.vertical_fill)),

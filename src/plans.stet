@@ -4,13 +4,13 @@ must not panic
 
 import ./backlog { Backlog, next_boundary }
 import ./bursts
-import ./commands { CommandList }
+import ./commands { CommandList, capacity }
 import ./console { cycles_to_run, value_written }
-import ./limits { Options, fits }
+import ./limits { Options, cycles_for_one_cell, fits }
 import ./line { all_fit, combined, final_value }
-import ./patch { Patch }
+import ./patch { Patch, same_changes_are_equal }
 import ./redraw { Redraw }
-import ./video { Address, Picture }
+import ./video { Address, Picture, palette_start }
 
 // The commands for everything before `end`, and what they cost.
 pub data Plan { end: Size, commands: CommandList, cycles: Int }
@@ -121,11 +121,61 @@ pub fn plan_redraw(
   picture: read Picture?,
   options: Options,
 ) -> Plan {
+  proved require area.is_ready(picture), changes.size <= capacity
+  proved require groups.cycles == cycles_to_run(groups.commands.bytes(), options.costs)
+  proved require groups.cycles <= options.budget
+  claim area.start() <= result.end <= palette_start
+  claim result.cycles == cycles_to_run(result.commands.bytes(), options.costs)
+  claim result.cycles <= options.budget
+  claim if result.end == area.start() {
+    result.commands == groups.commands
+  } else {
+    fits(area.laid_over(changes, result.end, picture), options)
+      and result.commands
+        == bursts.encode(area.laid_over(changes, result.end, picture), options.costs)
+  }
+
+  claim if result.end < palette_start {
+    area.has(u16(result.end))
+      and not fits(area.laid_over(changes, result.end + 1, picture), options)
+      and not fits(area.laid_over(changes, palette_start, picture), options)
+  }
+
+  claim if changes.size == 0 and cycles_for_one_cell(options.costs) <= options.budget {
+    result.end > area.start()
+  }
+
+  claim never panics
+  claim terminates
+
   var plan = Plan { ..groups, end: area.start() }
   var next = area.reach(changes), too_far = next + 1
 
   // More cells can cost less than a few, so the first try is with all that a frame has room for.
   while plan.end + 1 < too_far {
+    // The bounds close in on each other.
+    invariant area.start() <= plan.end < too_far <= area.reach(changes) + 1
+    invariant if plan.end + 1 < too_far { plan.end < next < too_far }
+
+    // The plan is only ever replaced by one that fits.
+    invariant plan.cycles == cycles_to_run(plan.commands.bytes(), options.costs)
+    invariant plan.cycles <= options.budget
+    invariant if plan.end == area.start() {
+      plan.commands == groups.commands
+    } else {
+      fits(area.laid_over(changes, plan.end, picture), options)
+        and plan.commands
+          == bursts.encode(area.laid_over(changes, plan.end, picture), options.costs)
+    }
+
+    // The search only narrows once it's known that the whole redraw doesn't fit.
+    invariant if too_far > palette_start {
+      next == palette_start or plan.end == palette_start
+    } else {
+      not fits(area.laid_over(changes, too_far, picture), options)
+        and not fits(area.laid_over(changes, palette_start, picture), options)
+    }
+
     decreases too_far - plan.end
 
     commands = bursts.encode(area.laid_over(changes, next, picture), options.costs)
@@ -139,5 +189,14 @@ pub fn plan_redraw(
     next = (plan.end + too_far) / 2
   }
 
+  // One more address makes a difference, so it's one of the redraw's cells.
+  proof if plan.end < palette_start and not area.has(u16(plan.end)) {
+    same_changes_are_equal(
+      area.laid_over(changes, plan.end, picture),
+      area.laid_over(changes, too_far, picture),
+    )
+  }
+
+  proof if changes.size == 0 { redraw.first_cell_is_alone(area, changes, picture) }
   plan
 }
