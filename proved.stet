@@ -2,11 +2,16 @@
 // number of them in any order. The package's users can't import this file.
 
 import ./src/bursts
-import ./src/history { Accepted, after_arrival, after_frame, explains, replayed }
+import ./src/history {
+  Accepted, Place, after_arrival, after_drawing, after_frame, explains, is_spared_from, replayed,
+}
 import ./src/limits { cycles_alone }
 import ./src/patch { Patch, overlaid }
 import ./src/video { last_value }
-import ./vblank { Address, Costs, Frame, Memory, Options, Queue, Write, capacity }
+import ./vblank {
+  Address, Costs, Frame, Memory, Options, Picture, Queue, Rectangle, Tiles, Write, capacity,
+  palette_start,
+}
 
 pub type Game {
   queue: Queue,
@@ -14,18 +19,26 @@ pub type Game {
   screen: Memory,                       // Each frame's commands are run on this.
   direct: Memory,                       // Each accepted write is made on this at once.
   accepted: ProofOnly<List<Accepted>>,  // The accepted groups that aren't empty, in order.
+  picture: Picture,                     // The one that came with the last accepted redraw.
+  redraw_place: ProofOnly<Place>,       // A redraw's cells join `accepted` here, as they're sent.
 }
-  // Rule 2. The screen is what making some of the accepted groups, whole and in order, would leave.
+  // Rule 2. The screen is what making some of the accepted groups and of the redraws' cells, each
+  // whole and in order, would leave.
   claim every cell: Address {
     @screen[cell] == (replayed(@accepted, -1, cell) else @first_screen[cell])
   }
 
   // Rule 4. What's waiting is all that keeps the screen from having every accepted write.
-  claim every cell: Address { @direct[cell] == (@queue.pending(cell) else @screen[cell]) }
+  claim every cell: Address {
+    @direct[cell] == (@queue.pending_with(cell, @picture) else @screen[cell])
+  }
 
   // Rule 5. A group is on the screen by the time that it has waited as long as it was promised.
   claim every group in @accepted { group.turn < max(group.frames_left, 0) }
   claim explains(@accepted, @queue.groups())
+
+  // A redraw never wipes out a newer write.
+  claim is_spared_from(@accepted, @redraw_place, @queue.waiting_redraw())
 
 pub fn Game.new(options: Options, screen: Memory) -> Game {
   Game {
@@ -34,6 +47,8 @@ pub fn Game.new(options: Options, screen: Memory) -> Game {
     screen,
     direct: screen,
     accepted: proof_only([]),
+    picture: [0; palette_start],
+    redraw_place: proof_only(Place { index: 0 }),
   }
 }
 
@@ -61,28 +76,80 @@ fn make_each(edit memory: Memory, writes: [Write]) {
   for write in writes { memory[write.address] = write.value }
 }
 
-pub fn Game.show_frame(edit self) -> Frame {
+pub fn Game.redraw(edit self, rectangle: Rectangle, tiles: Tiles, picture: Picture) {
+  @queue.redraw(rectangle, tiles) catch _ { return }
+  if rectangle.is_empty() { return }
+  make_redraw(edit @direct, rectangle, tiles, picture)
+  @picture = picture
+  @redraw_place = proof_only(Place { index: @accepted.size })
+}
+
+fn make_redraw(edit memory: Memory, rectangle: Rectangle, tiles: Tiles, picture: Picture) {
+  claim every cell: Address {
+    memory[cell]
+      == if rectangle.has(cell) { tile_at(cell, tiles, picture) } else { old memory[cell] }
+  }
+
+  for cell in 0..palette_start {
+    if rectangle.has(u16(cell)) { memory[cell] = tile_at(cell, tiles, picture) }
+  }
+}
+
+fn tile_at(cell: Int, tiles: Tiles, picture: Picture) -> u8 {
+  proved require 0 <= cell < palette_start
+
+  if tiles is :tile(tile) { tile } else { picture[cell] }
+}
+
+// The rules hold even in a frame that isn't lent the picture.
+pub fn Game.show_frame(edit self, lends_picture: Bool) -> Frame {
   claim @direct == old @direct
   claim @queue.groups().size <= max((old @queue).groups().size - 1, 0)
+  claim @queue.redraw_left() <= (old @queue).redraw_left()
+
+  // Rule 11.
+  claim if lends_picture and (old @queue).backlog() == 0 {
+    @queue.redraw_left() <= max((old @queue).redraw_left() - 1, 0)
+  }
 
   spec earlier = @queue.groups()
-  frame = @queue.next_frame()
+  spec redrawing = @queue.waiting_redraw()
+  lent: Picture? = if lends_picture { @picture } else { none }
+  frame = @queue.next_frame(lent)
   frame.commands.apply(edit @screen)
   spec sent = @queue.sent_from(earlier).size
   proof history.frame_is_explained(@accepted, earlier, sent)
   @accepted = proof_only(after_frame(@accepted, sent))
+
+  spec drawn = redrawing.first_cells(@queue.waiting_redraw().start(), @picture)
+  prove every cell: Address {
+    @screen[cell] == (drawn.get(cell) else (replayed(@accepted, -1, cell) else @first_screen[cell]))
+  }
+
+  proof history.drawing_is_explained(@accepted, @queue.groups(), @redraw_place, redrawing, drawn)
+  @accepted = proof_only(after_drawing(@accepted, @redraw_place, drawn))
+  prove every cell: Address {
+    @screen[cell] == (replayed(@accepted, -1, cell) else @first_screen[cell])
+  }
+
+  prove every cell: Address {
+    @direct[cell] == (@queue.pending_with(cell, @picture) else @screen[cell])
+  }
+
+  prove every group in @accepted { group.turn < max(group.frames_left, 0) }
+  prove is_spared_from(@accepted, @redraw_place, @queue.waiting_redraw())
   frame
 }
 
-// Any queue can be drained, and the screen then has every accepted write.
+// Any queue can be drained, and the screen then has every accepted write and redraw.
 pub fn Game.drain(edit self) {
   claim terminates
-  claim @queue.backlog() == 0 and @screen == old @direct
+  claim @queue.is_drained() and @screen == old @direct
 
-  while @queue.backlog() > 0 {
-    decreases @queue.groups().size
+  while not @queue.is_drained() {
+    decreases @queue.groups().size + @queue.redraw_left()
 
-    _ = @show_frame()
+    _ = @show_frame(lends_picture: true)
   }
 }
 
@@ -95,12 +162,15 @@ pub type Watcher {
   strained_frames: Size = 0,  // How many have grown or been full, since one emptied the queue.
   full_frames: Size = 0,  // How many have been full, since one emptied the queue.
   rises: List<Size> = [],  // Each backlog that a frame grew from, and none has been back down to.
+  // How many have been stalled, since one sent some of a redraw or found none.
+  stalled_frames: Size = 0,
 }
   claim @queue.trend().rises.level == @last_backlog and @queue.trend().has_overflowed == @was_full
   claim @queue.trend().rises.list() == @rises and @rises.size >= @growing_frames
   claim @queue.trend().full_frames >= min(@full_frames, @queue.options.patience)
   claim @queue.trend().growth() <= @strained_frames
   claim if @queue.trend().is_warning { @strained_frames >= @queue.options.patience }
+  claim @queue.stalled_frames() == min(@stalled_frames, @queue.options.patience)
 
 pub fn Watcher.new(options: Options) -> Watcher { Watcher { queue: Queue.new(options) } }
 
@@ -116,10 +186,16 @@ pub fn Watcher.write_group(edit self, writes: [Write]) {
   }
 }
 
-pub fn Watcher.next_frame(edit self) -> Frame {
+pub fn Watcher.redraw(edit self, rectangle: Rectangle, tiles: Tiles) {
+  @queue.redraw(rectangle, tiles) catch _ {}
+}
+
+pub fn Watcher.next_frame(edit self, picture: read Picture?) -> Frame {
   // Rule 6. Steady growth always gets a warning, and a burst that's draining strains one frame.
   claim if @growing_frames >= @queue.options.patience { result.is_falling_behind }
-  claim if @strained_frames < @queue.options.patience { not result.is_falling_behind }
+  claim if max(@strained_frames, @stalled_frames) < @queue.options.patience {
+    not result.is_falling_behind
+  }
 
   // So does a game that keeps losing ground, however unevenly, or that keeps being turned away.
   claim if @growing_frames > 0 and @rises.size >= @queue.options.patience {
@@ -128,7 +204,21 @@ pub fn Watcher.next_frame(edit self) -> Frame {
 
   claim if old @was_full and @full_frames >= @queue.options.patience { result.is_falling_behind }
 
-  frame = @queue.next_frame()
+  // So does a redraw that stays stalled. Only a frame that follows new writes can be stalled, if
+  // it's lent the picture, so a burst that's draining stalls at most one.
+  claim if @stalled_frames >= @queue.options.patience { result.is_falling_behind }
+  claim if (old @queue).backlog() == old @last_backlog and picture is not none {
+    @stalled_frames <= old @stalled_frames
+  }
+
+  was_left = @queue.redraw_left()
+  frame = @queue.next_frame(picture)
+  @stalled_frames = if was_left == 0 or frame.redraw_left < was_left {
+    0
+  } else {
+    @stalled_frames + Int(frame.backlog >= @last_backlog)
+  }
+
   has_grown = frame.backlog > @last_backlog
   @growing_frames = if has_grown { @growing_frames + 1 } else { 0 }
   @strained_frames = if frame.backlog == 0 {
@@ -140,6 +230,7 @@ pub fn Watcher.next_frame(edit self) -> Frame {
   @full_frames = if frame.backlog == 0 { 0 } else { @full_frames + Int(@was_full) }
   @rises.push(@last_backlog)
   @rises.retain(start => start < frame.backlog)
+  prove @queue.trend().rises.list() == @rises
   (@last_backlog, @was_full) = (frame.backlog, false)
   frame
 }

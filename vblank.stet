@@ -300,6 +300,7 @@ pub fn Queue.next_frame(edit self, picture: read Picture? = none) -> Frame {
   }
 
   claim result.backlog == @backlog() and result.backlog == cell_count(@groups())
+  claim result.backlog <= max((old self).backlog() - 1, 0)
   claim result.redraw_left == @redraw_left()
   claim @stalls
     == if @has_drawn(redrawing) or redrawing.left == 0 {

@@ -4,6 +4,7 @@
 import ./limits { Options }
 import ./line { final_value, joined, overlap, partner }
 import ./patch { Patch, overlaid }
+import ./redraw { Redraw }
 import ./video { Address }
 
 // A group as the game wrote it. `turn` is its index in the line, and is negative once it's sent.
@@ -88,6 +89,24 @@ pub spec fn after_frame(history: [Accepted], sent: Int) -> [Accepted] {
     turn: accepted.turn - sent,
     frames_left: accepted.frames_left - 1,
   })
+}
+
+// Where in the history the waiting redraw was accepted.
+pub spec data Place { index: Int }
+
+// The history once some of a redraw's cells are sent. They're put where the redraw was accepted.
+pub spec fn after_drawing(history: [Accepted], place: Place, drawn: Patch) -> [Accepted] {
+  if not 0 <= place.index <= history.size { return history }
+  history[..place.index]
+    + [Accepted { changes: drawn, turn: -1, frames_left: 0 }]
+    + history[place.index..]
+}
+
+// Whether no group from some place on writes any cell that a redraw has left.
+pub spec fn is_spared_from(history: [Accepted], place: Place, area: Redraw) -> Bool {
+  0 <= place.index <= history.size and every i in place.index..history.size {
+    every cell: Address { history[i].changes.get(cell) is none or not area.has(cell) }
+  }
 }
 
 // A replay only depends on which of the groups that write the cell are in it.
@@ -228,5 +247,58 @@ pub proof fn frame_is_explained(history: [Accepted], groups: [Patch], sent: Int)
     }
   } by {
     same_replay(history, turn + sent, after, turn, cell)
+  }
+}
+
+// A redraw's cell can be sent after newer groups, since none of them writes it.
+proof fn drawing_is_replayed(
+  history: [Accepted],
+  place: Place,
+  drawn: Patch,
+  turn: Int,
+  cell: Address,
+) {
+  require 0 <= place.index <= history.size, turn >= -1
+  require drawn.get(cell) is none
+    or every i in place.index..history.size { history[i].changes.get(cell) is none }
+  decreases history.size
+  claim replayed(after_drawing(history, place, drawn), turn, cell)
+    == (drawn.get(cell) else replayed(history, turn, cell))
+
+  after = after_drawing(history, place, drawn)
+  if place.index < history.size {
+    drawing_is_replayed(history[..history.size - 1], place, drawn, turn, cell)
+    prove after[..history.size] == after_drawing(history[..history.size - 1], place, drawn)
+  } else {
+    prove after[..history.size] == history
+  }
+}
+
+// A redraw's cells are only sent when the line is empty, and so don't disturb it.
+pub proof fn drawing_is_explained(
+  history: [Accepted],
+  groups: [Patch],
+  place: Place,
+  area: Redraw,
+  drawn: Patch,
+) {
+  spec after = after_drawing(history, place, drawn)
+
+  require explains(history, groups), is_spared_from(history, place, area)
+  require every cell: Address {
+    drawn.get(cell) is none or (area.has(cell) and groups.is_empty())
+  }
+
+  claim explains(after, groups)
+  claim every cell: Address {
+    replayed(after, -1, cell) == (drawn.get(cell) else replayed(history, -1, cell))
+  } by {
+    drawing_is_replayed(history, place, drawn, -1, cell)
+  }
+
+  prove every turn in 0..groups.size {
+    every cell: Address { replayed(after, turn, cell) == replayed(history, turn, cell) }
+  } by {
+    drawing_is_replayed(history, place, drawn, turn, cell)
   }
 }

@@ -164,6 +164,16 @@ pub fn Redraw.laid_over(self, changes: Patch, end: Size, picture: read Picture?)
   both
 }
 
+// Just the cells below an address.
+pub spec fn Redraw.first_cells(self, end: Size, picture: Picture) -> Patch {
+  require @start() <= end <= palette_start
+  claim every cell: Address {
+    result.get(cell) == if cell < end { @get(cell, picture) } else { none }
+  }
+
+  @laid_over(Patch.new(), end, picture)
+}
+
 // The lowest cell that's waiting makes a patch of one.
 pub proof fn first_cell_is_alone(area: Redraw, nothing: Patch, picture: read Picture?) {
   require area.is_ready(picture), nothing.size == 0
