@@ -9,8 +9,8 @@ import ./src/limits { cycles_alone }
 import ./src/patch { Patch, overlaid }
 import ./src/video { last_value }
 import ./vblank {
-  Address, Costs, Frame, Memory, Options, Picture, Queue, Rectangle, Tiles, Write, capacity,
-  palette_start,
+  Address, Costs, Frame, Memory, Options, Picture, Queue, Rectangle, Refusal, Tiles, Write,
+  capacity, palette_start,
 }
 
 pub type Game {
@@ -233,6 +233,48 @@ pub fn Watcher.next_frame(edit self, picture: read Picture?) -> Frame {
   prove @queue.trend().rises.list() == @rises
   (@last_backlog, @was_full) = (frame.backlog, false)
   frame
+}
+
+// Rule 10. Two queues are given the same writes, and only one is given redraws. They always have
+// the same groups in line, and the same reasons to warn of them.
+pub type Twins { busy: Queue, plain: Queue }
+  claim @busy.has_same_writes(@plain) and @plain.redraw_left() == 0
+
+pub fn Twins.new(options: Options) -> Twins {
+  Twins { busy: Queue.new(options), plain: Queue.new(options) }
+}
+
+pub fn Twins.write(edit self, write: Write) -> (Refusal?, Refusal?) {
+  claim result.0 == result.1
+
+  var first: Refusal? = none, second: Refusal? = none
+  @busy.write(write) catch refusal { first = refusal }
+  @plain.write(write) catch refusal { second = refusal }
+  (first, second)
+}
+
+pub fn Twins.write_group(edit self, writes: [Write]) -> (Refusal?, Refusal?) {
+  claim result.0 == result.1
+
+  var first: Refusal? = none, second: Refusal? = none
+  @busy.write_group(writes) catch refusal { first = refusal }
+  @plain.write_group(writes) catch refusal { second = refusal }
+  (first, second)
+}
+
+pub fn Twins.redraw(edit self, rectangle: Rectangle, tiles: Tiles) {
+  @busy.redraw(rectangle, tiles) catch _ {}
+}
+
+pub fn Twins.next_frame(edit self, picture: read Picture?) -> (Frame, Frame) {
+  claim result.0.backlog == result.1.backlog
+
+  // A frame that sends none of a redraw has just the commands that it would with no redraw.
+  claim if result.0.redraw_left == (old @busy).redraw_left() {
+    result.0.commands.bytes() == result.1.commands.bytes()
+  }
+
+  (@busy.next_frame(picture), @plain.next_frame())
 }
 
 // Rule 8. Two sets of cells that don't touch cost together just what they cost apart.

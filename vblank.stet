@@ -78,6 +78,11 @@ internal spec fn Queue.waiting_redraw(self) -> Redraw { @area }
 
 internal spec fn Queue.stalled_frames(self) -> Int { @stalls }
 
+// Whether two queues differ only in their redraws.
+internal spec fn Queue.has_same_writes(self, other: Queue) -> Bool {
+  @options == other.options and @waiting == other.waiting and @growth == other.growth
+}
+
 // What draining the queue with this picture would leave in a cell, or none if it wouldn't write it.
 pub spec fn Queue.pending_with(self, cell: Address, picture: read Picture?) -> u8? {
   @area.get(cell, picture) else final_value(@groups(), cell)
@@ -261,6 +266,11 @@ pub fn Queue.next_frame(edit self, picture: read Picture? = none) -> Frame {
     not fits(combined(earlier), @options)
       and not fits(combined(@sent_from(earlier) + [left_out]), @options)
   }
+
+  // The redraw has no say in that, or in how the backlog's growth is counted.
+  claim @waiting == (old @waiting).without_front(plan_groups(old @waiting, @options).end)
+  claim @growth == (old @growth).after_frame(u8(@waiting.size), @options.patience)
+  claim @has_drawn(redrawing) or result.commands == plan_groups(old @waiting, @options).commands
 
   // If that's every group, it adds the redraw's cells, from the lowest address up to
   // `@area.start()`.

@@ -229,6 +229,15 @@ pub fn Backlog.remove_front(edit self, end: Size) {
   @remove(0, end)
 }
 
+// The same as a value, for claims that compare two queues.
+pub spec fn Backlog.without_front(self, end: Size) -> Backlog {
+  require end <= @size, @is_boundary(end)
+
+  var rest = self
+  rest.remove_front(end)
+  rest
+}
+
 fn Backlog.remove(edit self, start: Size, end: Size) {
   spec before = (old self).entries[..old @size]
 

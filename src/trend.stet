@@ -82,6 +82,13 @@ pub fn Trend.record_frame(edit self, backlog: Level, patience: Patience) {
   }
 }
 
+// The same as a value, for claims that compare two queues.
+pub spec fn Trend.after_frame(self, backlog: Level, patience: Patience) -> Trend {
+  var trend = self
+  trend.record_frame(backlog, patience)
+  trend
+}
+
 // This is only here for its claim: whatever came before, a backlog that grows in as many frames in
 // a row as the patience gets a warning.
 pub fn steady_growth_warns(edit trend: Trend, backlogs: [Level], patience: Patience) {
