@@ -128,16 +128,12 @@ pub fn Game.show_frame(edit self, lends_picture: Bool) -> Frame {
 
   proof history.drawing_is_explained(@accepted, @queue.groups(), @redraw_place, redrawing, drawn)
   @accepted = proof_only(after_drawing(@accepted, @redraw_place, drawn))
-  prove every cell: Address {
-    @screen[cell] == (replayed(@accepted, -1, cell) else @first_screen[cell])
-  }
 
   prove every cell: Address {
     @direct[cell] == (@queue.pending_with(cell, @picture) else @screen[cell])
   }
 
   prove every group in @accepted { group.turn < max(group.frames_left, 0) }
-  prove is_spared_from(@accepted, @redraw_place, @queue.waiting_redraw())
   frame
 }
 

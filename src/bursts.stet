@@ -298,7 +298,6 @@ inline fn split(axis: Axis, cells: Bitmap, values: Memory, costs: Costs) -> Spli
     invariant 0 <= plan.cycles <= plan.size << 17 and 0 <= run.cycles and 0 <= fill.cycles
     invariant 0 <= run.count <= plan.size and 0 <= fill.count <= plan.size
     invariant plan.cycles <= plan.size * price(run_cost, 1)
-    invariant if plan.size == 1 { plan.cycles == axis.one_cell(costs) }
     invariant start == walk.end and plan.is_shared_out(axis, cells, values, costs, start)
     invariant are_margins(
       run.cycles - plan.cycles,

@@ -265,12 +265,8 @@ proof fn drawing_is_replayed(
   claim replayed(after_drawing(history, place, drawn), turn, cell)
     == (drawn.get(cell) else replayed(history, turn, cell))
 
-  after = after_drawing(history, place, drawn)
   if place.index < history.size {
     drawing_is_replayed(history[..history.size - 1], place, drawn, turn, cell)
-    prove after[..history.size] == after_drawing(history[..history.size - 1], place, drawn)
-  } else {
-    prove after[..history.size] == history
   }
 }
 
@@ -296,6 +292,7 @@ pub proof fn drawing_is_explained(
     drawing_is_replayed(history, place, drawn, -1, cell)
   }
 
+  // If any group is in line then nothing was drawn, so each turn replays as it did.
   prove every turn in 0..groups.size {
     every cell: Address { replayed(after, turn, cell) == replayed(history, turn, cell) }
   } by {

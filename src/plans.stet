@@ -158,8 +158,10 @@ pub fn plan_redraw(
     invariant if plan.end + 1 < too_far { plan.end < next < too_far }
 
     // The plan is only ever replaced by one that fits.
-    invariant plan.cycles == cycles_to_run(plan.commands.bytes(), options.costs)
     invariant plan.cycles <= options.budget
+      and plan.cycles == cycles_to_run(plan.commands.bytes(), options.costs)
+
+    // It holds the commands for the groups, and for the redraw's cells before its end.
     invariant if plan.end == area.start() {
       plan.commands == groups.commands
     } else {

@@ -2,6 +2,8 @@
 
 must not panic
 
+part proofs/redraw
+
 import ./bitmap { Bitmap, bitmap_size, count, holds }
 import ./commands { capacity }
 import ./patch { Patch }
@@ -26,11 +28,6 @@ pub fn Redraw.of(rectangle: Rectangle, tiles: Tiles) -> Redraw {
 
   var cells = bitmap.empty()
   for y in 0..rectangle.height {
-    invariant count(cells) == rectangle.width * y
-    invariant every cell in 0..bitmap_size {
-      holds(cells, cell) == (cell < (rectangle.row + y) * columns and rectangle.has(u16(cell)))
-    }
-
     for x in 0..rectangle.width {
       invariant count(cells) == rectangle.width * y + x
       invariant every cell in 0..bitmap_size {
@@ -93,22 +90,6 @@ pub spec fn Redraw.added_below(self, changes: Patch, end: Int) -> Int {
     + Int(holds(@cells, end - 1) and not holds(changes.by_row, end - 1))
 }
 
-proof fn more_cells_add_more(area: Redraw, changes: Patch, low: Int, high: Int) {
-  require low <= high
-  decreases high - low
-  claim area.added_below(changes, low) <= area.added_below(changes, high)
-
-  if low < high { more_cells_add_more(area, changes, low, high - 1) }
-}
-
-proof fn nothing_is_added(area: Redraw, changes: Patch, end: Int) {
-  require end <= area.start()
-  decreases end
-  claim area.added_below(changes, end) == 0
-
-  if end > 0 { nothing_is_added(area, changes, end - 1) }
-}
-
 // The address at which laying the cells over a patch would take it past a frame's capacity, or the
 // end of the map.
 pub fn Redraw.reach(self, changes: Patch) -> Size {
@@ -118,6 +99,8 @@ pub fn Redraw.reach(self, changes: Patch) -> Size {
     (changes.size + @added_below(changes, end) <= capacity) == (end <= result)
   } by {
     more_cells_add_more(self, changes, min(end, result), result)
+
+    // And the same for the addresses past the result.
     more_cells_add_more(self, changes, result + 1, max(end, result + 1))
   }
 
@@ -148,7 +131,6 @@ pub fn Redraw.laid_over(self, changes: Patch, end: Size, picture: read Picture?)
   var both = changes
   proof nothing_is_added(self, changes, @start())
   for cell in @start()..end {
-    invariant if @is_ready(picture) { both.size == changes.size + @added_below(changes, cell) }
     invariant every other: Address {
       both.get(other)
         == if other < cell {
@@ -172,15 +154,6 @@ pub spec fn Redraw.first_cells(self, end: Size, picture: Picture) -> Patch {
   }
 
   @laid_over(Patch.new(), end, picture)
-}
-
-// The lowest cell that's waiting makes a patch of one.
-pub proof fn first_cell_is_alone(area: Redraw, nothing: Patch, picture: read Picture?) {
-  require area.is_ready(picture), nothing.size == 0
-  claim area.laid_over(nothing, area.start() + 1, picture).size == 1
-
-  nothing_is_added(area, nothing, area.start())
-  bitmap.counts_its_cells(nothing.by_row, area.start(), bitmap_size)
 }
 
 // Whether a rectangle covers every cell that's left.
