@@ -201,9 +201,10 @@ pub fn Watcher.next_frame(edit self, picture: read Picture?) -> Frame {
   claim if old @was_full and @full_frames >= @queue.options.patience { result.is_falling_behind }
 
   // So does a redraw that stays stalled. Only a frame that follows new writes can be stalled, if
-  // it's lent the picture, so a burst that's draining stalls at most one.
+  // it has its tiles, so a burst that's draining stalls at most one.
   claim if @stalled_frames >= @queue.options.patience { result.is_falling_behind }
-  claim if (old @queue).backlog() == old @last_backlog and picture is not none {
+  claim if (old @queue).backlog() == old @last_backlog
+      and (picture is not none or @queue.waiting_redraw().tiles is :tile(_)) {
     @stalled_frames <= old @stalled_frames
   }
 

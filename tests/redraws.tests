@@ -201,6 +201,13 @@ test "with the budget for one cell, a redraw sends one in each frame" {
   expect queue.is_drained()
 }
 
+test "the slowest redraw is the whole map, at a cell in each frame" {
+  var game = Game { queue: Queue.new(Options { budget: 32 }) }
+  game.queue.redraw(whole_map, :picture)
+  for done in 1..=960 { expect game.pause().redraw_left == 960 - done }
+  expect game.screen[..960] == diagonals()[..]
+}
+
 test "all of a redraw is sent if it fits, even where a part of it wouldn't" {
   var queue = Queue.new(Options { budget: 64 })
   queue.write(Write.tile(0, 0, '-'))
