@@ -1,6 +1,6 @@
 # vblank
 
-A tiny queue for an invented console, whose video memory can only change in a short pause after each picture. Write tiles and colors whenever you like. The queue drops writes that are superseded, joins neighbors into runs and fills, and gives you the commands that fit in the next pause. It carries the rest over, and warns if the backlog keeps growing.
+A tiny queue for an invented console, whose video memory can only change in a short pause after each picture. Write tiles and colors whenever you like. The queue drops writes that are superseded, joins neighbors into runs and fills, and gives you the commands that fit in the next pause. It carries the rest over, and warns if the backlog keeps growing. A screen clear or a level load is one call, and is drawn in the cycles that the other writes leave spare.
 
 ## Using it
 
@@ -24,7 +24,30 @@ fn main() {
   frame.commands.apply(edit memory)
   if frame.is_falling_behind { Log.line("{frame.backlog} writes are waiting") }
 
-  Console.print("{frame.commands.bytes().size} bytes, {frame.cycles} cycles")  // 13 bytes, 238 cycles
+  Console.print("{frame.commands.bytes().size} bytes, {frame.cycles} cycles")  // 13 bytes, 234 cycles
+}
+```
+
+To load a level while the score changes, ask for a redraw once, and lend the picture at each pause:
+
+```stet
+import homebrew/vblank { Memory, Picture, Queue, Write, memory_size, whole_map }
+
+fn main() {
+  level: Picture = ['#'; 960]  // A tile for each cell of the map, row by row.
+  var queue = Queue.new(), memory: Memory = [0; memory_size], score = 0
+  queue.redraw(whole_map, :picture)  // Or `:tile(0)`, to clear the map.
+
+  while not queue.is_drained() {
+    // These take their cells out of the redraw, so the level won't wipe out the score.
+    score += 1
+    digits = score.zero_pad(2)
+    queue.write_group([Write.tile(30, 0, digits[0]), Write.tile(31, 0, digits[1])])
+
+    frame = queue.next_frame(level)
+    frame.commands.apply(edit memory)
+    if frame.redraw_left == 0 { Console.print("fade in at {digits}") }  // fade in at 09
+  }
 }
 ```
 
@@ -38,10 +61,16 @@ The demo plays a short scene, and prints its commands and screens:
 | `write(write)` | Queues one write. |
 | `write_group(writes)` | Queues writes that have to appear in the same frame. |
 | `backlog()` | Counts the writes that are waiting. A queue holds 120. |
-| `next_frame()` | Returns the next pause's `commands`, with `cycles`, `backlog` and `is_falling_behind`. |
+| `redraw(Rectangle { column, row, width, height }, tiles)` | Queues a part of the map, or `whole_map`. The tiles are `:tile(n)` or `:picture`. |
+| `redraw_left()`, `is_drained()` | Count the redraw's waiting cells, or say whether that and the backlog are both 0. |
+| `next_frame()`, `next_frame(picture)` | Return the next pause's `commands`, with `cycles`, `backlog`, `redraw_left` and `is_falling_behind`. |
 | `commands.bytes()`, `.iter()`, `.apply(edit memory)` | Give the packed list, decode it, or run it. |
 
 A write or a group can fail with a `Refusal`. After `:full`, try again once a frame has made room. `:over_budget(cycles)` and `:over_capacity(cells)` mean that the group will never be accepted, so split it.
+
+A redraw can fail with a `RedrawRefusal`. `:over_budget(cycles)` means that even one cell is too much for a pause. One redraw waits at a time, and `:busy` means that the new rectangle doesn't cover every cell that's left of it. If it does, the new redraw replaces it. An empty rectangle is accepted, and does nothing.
+
+The queue doesn't keep the picture. Leave it unchanged until the redraw is done, and pass it to every `next_frame`. **A frame that isn't lent the picture sends none of that redraw,** and can be stalled.
 
 ## The console
 
@@ -63,44 +92,50 @@ A command may carry on into the next row, or from the map into the palette. To c
 - **How long a write waits.** At most one frame for each group that's waiting once it's accepted, counting its own. That's never more than `backlog()` frames, or 120. It's usually far fewer, but don't count on that: a later group can merge with one that's ahead, and so take up a pause that the write would have shared.
 - **How it's joined.** Two cells touch if their addresses differ by 1 or by 32. So the end of a row touches the start of the next, and the map touches the palette, but cells that meet only at a corner don't touch. A *shape* is all the cells that are linked by touching. For each shape, the queue tries all rows, all columns, and each cell along its longer line. It finds the best split of each into runs and fills, and takes the cheapest.
 - **What it costs.** A set of cells costs the sum of what its shapes cost alone. That price decides whether a group is accepted, the number in `:over_budget`, whether groups merge, and what a frame sends. One connected shape can still be priced above its cheapest possible commands, and be refused for that. A 7 by 7 block of vertical stripes and a 10-letter label cost 538 cycles if they don't touch, but are refused at 640 if the label carries on from the block's last row.
-- **When it warns.** A frame starts the warning if it adds to one of these counts, and that count is then at least `patience`. The warning lasts until the backlog is down to half its peak.
+- **When a redraw is sent.** It counts as single writes, all made when it's accepted, but takes none of the 120 places. Earlier writes stay in line, and a later accepted write takes its cell out of the redraw. A frame that carries no group over adds the redraw's cells, lowest address first: all if they fit, or else up to a point where one more wouldn't. They're joined and priced with the groups' cells, and together must fit the budget and be at most 120. A cell that both write gets the redraw's tile.
+- **When it warns of a redraw.** A frame is *stalled* if it sends none of a waiting redraw, and carries over at least as many writes as the frame before. Stalled frames count until a frame sends some of a redraw, or finds none waiting. Frames warn while that count is at least `patience`, even with a backlog of 0.
+- **When it warns of writes.** A frame starts the warning if it adds to one of these counts, and that count is then at least `patience`. The warning lasts until the backlog is down to half its peak.
   - *Rises:* frames that carried over more than the one before. Each counts until the backlog is back down to where that rise started.
   - *Full frames:* frames in which a write was refused as `:full`. They count until a frame empties the queue.
   - *New peaks* of the backlog, with a full frame taken as one. They count until the backlog is down to half its peak.
 
 ## Size and speed
 
-A queue is 536 bytes and a frame is 512. A call also uses up to about 16 KB of stack, by the compiler's estimate. On one x86-64 core, the best times in bench/main.stet are about 37 ns for a single write, 3.2 µs to write and send an ordinary frame, and 23 µs to pick a frame from a full queue. With 120 scattered cells, it takes 6.4 µs to price and queue them as one group, and 17 µs to pick a frame from them as single writes.
+A queue is 688 bytes and a frame is 512. A call also uses up to about 16 KB of stack, by the compiler's estimate. On one x86-64 core, the best times in bench/main.stet are about 23 ns for a single write, 2.2 µs to write and send an ordinary frame, and 16 µs to pick a frame from a full queue. With 120 scattered cells, it takes 4.2 µs to price and queue them as one group, and 11 µs to pick a frame from them as single writes.
+
+While a level loads, it takes 19 µs to write a score and plan the frame, or 27 µs if the redraw is four columns wide. Asking to redraw the whole map takes 0.4 µs.
 
 ## What's proved
 
 These hold with any budget and costs, after any calls in any order. The claims about one call are in vblank.stet and src/bursts.stet, and those about several calls or a whole game are in proved.stet.
 
 - **Budget.** A frame's bytes never cost more than the budget, and `frame.cycles` is their exact cost.
-- **Groups.** After every frame, video memory is what you'd get by making some of the accepted groups, each one whole, in the order that they were accepted. So no frame shows part of a group, even after merging.
-- **Order.** A queue can always be drained, and video memory then equals the result of making every accepted write in order.
+- **Groups.** After every frame, video memory is what you'd get by making some of the accepted groups, each one whole, and some of the redraws' cells, in the order that they were accepted. So no frame shows part of a group, even after merging.
+- **Order.** A queue can always be drained, and video memory then equals the result of making every accepted write and redraw in order.
 - **Waiting.** A group is on the screen within one frame for each group in line once it's accepted, whatever is written later. That's at most `backlog()` frames, and at most 120.
-- **Frames.** A frame takes whole groups from the front: all of them if they fit, and otherwise at least one, up to a point where one more wouldn't fit. Its commands write just those groups' cells, and are empty if nothing was waiting. `frame.backlog` is the number of writes that are left.
+- **Frames.** A frame takes whole groups from the front: all of them if they fit, and otherwise at least one, up to a point where one more wouldn't fit. If that leaves no group, it adds a redraw's cells as described above. Its commands write just those cells, and are empty if nothing was waiting. `frame.backlog` and `frame.redraw_left` are the numbers of writes and cells that are left.
 - **Refusals.** `write` and `write_group` follow one rule. A group is refused if it has over 120 cells, if the commands chosen for it are over the budget, or if there's no room for it after merging, and otherwise it's accepted. A refusal gives the right reason and number, and leaves the waiting writes as they were. `:full` never happens while the backlog and the group's cells add up to 120 or less.
+- **Redraws.** A redraw is accepted or refused just as described above, with the right reason and number, and a refused or empty one changes nothing. An accepted write or group takes just its own cells out, and a refused one takes none. A frame that starts with no writes waiting sends at least one cell, so long as it's lent any picture that's needed.
+- **Redraws hold nothing up.** Of two queues that are given the same writes, one with redraws and one without, both accept and refuse the same ones, and have the same groups waiting after every call. A frame that sends none of a redraw has the same bytes in both.
 - **Commands.** They're whole, stay inside video memory, and never cost more than a `horizontal_run` for each cell would. `apply` and `iter` read them as the console does.
 - **Prices.** Two sets of cells that don't touch cost together exactly what they cost apart, added up. No set costs more than the queue's commands would if it laid out the whole set in any one of its three ways.
-- **Warnings.** A frame warns if it's a rise and `patience` rises still count, or if it's a full frame and `patience` of those still count. So a backlog that keeps gaining gets a warning, whether the growth is steady, slow or uneven. A frame doesn't warn unless, since a frame last emptied the queue, at least `patience` frames have been rises or full. So with a patience of 2 or more, what's written to an idle queue between two frames never warns by itself.
+- **Warnings.** A frame warns if it's a rise and `patience` rises still count, or if it's a full frame and `patience` of those still count. So a backlog that keeps gaining gets a warning, whether the growth is steady, slow or uneven. It also warns while `patience` stalled frames count. Otherwise a frame doesn't warn unless, since a frame last left a backlog of 0, at least `patience` frames have been rises or full. A frame that's lent any picture it needs is only stalled if the backlog has changed since the last one. So with a patience of 2 or more, what's written to an idle queue between two frames never warns by itself.
 - **Safety.** No call panics or runs forever, given arguments of the right types. The compiler also checks that a queue never uses the heap.
 
-The proofs stop at src/console.stet, which says what the console does with a list's bytes and what it charges. They also assume that you run every frame, in order, and that nothing else writes to video memory.
+The proofs stop at src/console.stet, which says what the console does with a list's bytes and what it charges. They also assume that you run every frame, in order, that nothing else writes to video memory, and that a picture that you lend is the redraw's own, unchanged.
 
 ## What's only tested
 
 - **That one shape's commands are cheap:** that the three layouts are the ones described above, and that each one's split into runs and fills is the best. So "too large" is proved only in terms of the commands that were chosen, and a group can be refused that other commands would fit in a pause.
 - **That a frame never writes a cell twice.**
 - **The rest of the warning:** counting new peaks, and that it lasts until half the peak and then ends.
-- **The sizes** of a queue and a frame, and **the addresses** that `Write.tile` and `Write.color` give.
+- **The sizes** of a queue and a frame, and **the addresses** that `Write.tile` and `Write.color` give, and that a `Rectangle` covers.
 - **That `stet add` reports no guard or loop** that isn't proved (test/importer.sh).
 
-Generated games also check the proved rules again, by running each frame's bytes on a separate, plain console. Those in tests/rules.tests watch the screen, and those in tests/model.tests compare the queue with a plain list of groups. Generated sets of cells in src/bursts.tests are priced against a plain version. Nothing checks the timings or the use of the stack.
+Generated games also check the proved rules again, by running each frame's bytes on a separate, plain console. Those in tests/rules.tests watch the screen, and those in tests/model.tests compare the queue with a plain list of groups and redraw cells, and with a queue that's given no redraws. Generated sets of cells in src/bursts.tests are priced against a plain version. Nothing checks the timings or the use of the stack.
 
 ## What's checked at run time
 
-A column, row, palette slot, address or patience that's out of range panics in your own code, where it's passed. Test one that may be off the map with `Column.of(x)`, `Row.of(y)` or `PaletteSlot.of(n)`.
+A column, row, palette slot, address or patience that's out of range panics in your own code, where it's passed, and so does a rectangle that runs off the map. Test one that may be off the map with `Column.of(x)`, `Row.of(y)` or `PaletteSlot.of(n)`.
 
 Some of the package's indexes and sums keep their checks, though its proofs show that they never fail. A program that says `must not panic` isn't given those proofs, and is refused. Put `claim never panics` on your function that uses the queue instead, which does use them.
