@@ -1,6 +1,5 @@
 // Times the queue on an ordinary frame, and on the most work that it can be given.
 
-import arrays
 import vblank { Options, Picture, Queue, Rectangle, Write, capacity, whole_map }
 import extra/timing
 
@@ -41,9 +40,9 @@ fn loading(take queue: Queue, rectangle: Rectangle) -> Queue {
 }
 
 // Writes a score, and sends it with the next part of a level.
-fn loading_frame(start: Queue, level: Picture) -> Int {
+fn loading_frame(start: Queue, score: [Write], level: Picture) -> Int {
   var queue = copy start
-  queue.write_group(arrays.map([0, 1, 2, 3], digit => Write.tile(20 + digit, 0, u8('0' + digit))))
+  queue.write_group(score)
   queue.next_frame(level).cycles
 }
 
@@ -57,6 +56,7 @@ fn main() {
   cover = spaced(1)
   var level: Picture = [0; 960]
   for cell in 0..960 { level[cell] = u8(cell % 32 + cell / 32) }
+  score = List.filled_by(4, digit => Write.tile(20 + digit, 0, u8('0' + digit)))
   idle = timing.inputs([Queue.new()])
   wide = timing.inputs([loading(Queue.new(), Rectangle { ..whole_map, row: 1, height: 29 })])
   narrow = timing.inputs([loading(Queue.new(), Rectangle { ..whole_map, width: 4 })])
@@ -73,11 +73,15 @@ fn main() {
       idle,
       queue => loading(queue, whole_map).redraw_left(),
     )
-    bench.time("a frame of a level, with a score", wide, queue => loading_frame(queue, level))
+    bench.time(
+      "a frame of a level, with a score",
+      wide,
+      queue => loading_frame(queue, score, level),
+    )
     bench.time(
       "a frame of four columns, with a score",
       narrow,
-      queue => loading_frame(queue, level),
+      queue => loading_frame(queue, score, level),
     )
   })
 
