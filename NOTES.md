@@ -1,20 +1,21 @@
 # Notes
 
 ## Open questions
-- **What should a frame do if a redraw from a picture is waiting, and I don't lend the picture?** For now it sends my other writes and none of the redraw, and can be stalled like any other frame, so I'm soon warned. That's the one exception to rule 11. A panic would be noticed sooner, but then a game that never redraws could no longer prove that `next_frame()` doesn't panic.
+- **What should happen if I lower the budget below what something that's waiting needs?** For now the change is refused, changes nothing, and tells me the lowest budget that would be accepted. A waiting group that costs more than the new budget could only overrun the pause (rule 1), be split (rule 2), be dropped (rule 4) or block the queue (rule 5). The same goes for a waiting redraw, if the budget is too low for one cell (rule 11). The other choice is to put the change off until those are sent, but frames would then overrun the pause that I asked for, and I wouldn't be told.
 
 ## Rules that must always hold
-1. A frame's commands never take more cycles than the budget.
+1. A frame's commands never take more cycles than the budget that's in force when it's planned.
 2. Writes that I group together appear in the same frame. The player never sees half of a group.
-3. A group that could never fit is refused, and a refusal changes nothing that was waiting.
+3. A group that could never fit in the budget that's in force is refused, and a refusal changes nothing that was waiting.
 4. Once the queue is drained, video memory is what it would be if I had made every accepted write and redraw in order. A redraw counts as single writes, all made when it's accepted.
 5. The queue never gets stuck. Every frame sends at least the group at the front, and later writes never push mine back in line. They can make a group ahead of mine larger, and so delay mine, but I wait at most one frame for each group that was in line once mine was accepted, counting mine.
 6. I'm warned when the backlog keeps growing, however slowly or unevenly. I'm also warned while at least as many stalled frames count as the patience. With a patience of 2 and up, I'm not warned for one burst that's draining.
 7. The queue takes at most 700 bytes, and never uses the heap.
 8. Shapes that don't touch never cost more together than apart, with any table of costs.
 9. No set of cells costs more than it would all by rows, all by columns, or with each cell along its longer line.
-10. A redraw never holds up my other writes. Each is accepted or refused, and leaves the queue, just when it would with no redraw.
-11. A redraw never gets stuck. A frame that starts with no writes waiting sends at least one of its cells.
+10. A redraw never holds up my other writes. Each is accepted or refused, and leaves the queue, just when it would with the same budgets and no redraw.
+11. A redraw never gets stuck. A frame that starts with no writes waiting sends at least one of its cells, so long as I lend any picture that it needs. A frame that isn't lent the picture sends my other writes and none of that redraw, and can be stalled.
+12. Changing the budget changes nothing else. It sends nothing, and what's waiting keeps its place in line and isn't merged afresh. The costs, the patience, the redraw and the counts toward the warning all carry on.
 
 ## Other rules
 - The console has a map of 32 by 30 tiles and then 32 palette colors, at a byte each, and the pictures of the tiles are in ROM. Its budget and costs are those in README.md, unless a game gives its own.
@@ -32,3 +33,5 @@
 - An empty redraw leaves a waiting one as it is, and is accepted with any budget.
 - Replacing a redraw doesn't clear the count of stalled frames, and a new queue's first frame is compared with a backlog of 0.
 - A picture's tiles are read when they're sent, from whichever picture I lend. A picture that's lent when none is needed is ignored.
+- A new budget is judged by what each waiting group costs alone, even if the groups would cost less together, since later writes can take that saving away.
+- A waiting redraw only stands in the way of a budget that's too low for any write at all.
