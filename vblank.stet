@@ -45,6 +45,7 @@ pub type Patience = trend.Patience
 pub type Options = limits.Options
 pub type Refusal = limits.Refusal
 pub type RedrawRefusal = limits.RedrawRefusal
+pub type BudgetRefusal = limits.BudgetRefusal
 pub type Tiles = redraw.Tiles
 
 // What to send in one pause. The queue has forgotten these writes, so run every frame, in order.
@@ -67,7 +68,9 @@ pub type Queue {
   // No group or cell of a redraw is ever too large to send, so the queue can't get stuck.
   claim all_fit(@waiting.groups(), @options)
   claim @area.left == 0 or cycles_for_one_cell(@options.costs) <= @options.budget
-  claim every pub method { @options == old @options }
+  claim every pub method { @options.costs == old @options.costs }
+  claim every pub method { @options.patience == old @options.patience }
+  claim every pub method except [set_budget] { @options == old @options }
 
 // The groups that are waiting, from the front of the line.
 internal spec fn Queue.groups(self) -> [Patch] { @waiting.groups() }
@@ -239,6 +242,19 @@ pub fn Queue.redraw(edit self, rectangle: Rectangle, tiles: Tiles) fails RedrawR
   if cycles > @options.budget { fail :over_budget(cycles) }
   if not @area.is_inside(rectangle) { fail :busy }
   @area = Redraw.of(rectangle, tiles)
+}
+
+// Changes the cycles in a pause, from now on. A budget is refused if a waiting group wouldn't fit
+// in it, or one cell of a waiting redraw, since that could then never be sent.
+pub fn Queue.set_budget(edit self, budget: u32) fails BudgetRefusal {
+  // What's waiting fits the present budget, so only a lower one needs it priced.
+  if budget < @options.budget {
+    for_redraw = if @area.left > 0 { cycles_for_one_cell(@options.costs) } else { 0 }
+    needed = max(@waiting.costliest_group(@options.costs), for_redraw)
+    if needed > budget { fail :over_budget(needed) }
+  }
+
+  @options.budget = budget
 }
 
 // The groups at the front of an earlier line that are no longer waiting.

@@ -5,8 +5,8 @@ must not panic
 part proofs/backlog
 
 import ./bitmap { Walk, holds }
-import ./commands { capacity }
-import ./limits { Options, fits, why_too_large }
+import ./commands { Costs, capacity }
+import ./limits { Options, cycles_alone, fits, why_too_large }
 import ./line { cell_count, combined, final_value, final_value_of_both, joined, overlap, partner }
 import ./patch { Patch, overlaid, same_changes_are_equal }
 import ./video { Address, Write }
@@ -92,6 +92,20 @@ pub fn Backlog.first_changes(self, count: Size) -> Patch {
   }
 
   changes
+}
+
+// The most that any one group costs alone, or 0 if none is waiting.
+pub fn Backlog.costliest_group(self, costs: Costs) -> Int {
+  var most = 0, start: Size = 0
+  while start < @size {
+    decreases @size - start
+
+    (_, end) = @group_around(start)
+    most = max(most, cycles_alone(with_older(Patch.new(), @entries[start..end]), costs))
+    start = end
+  }
+
+  most
 }
 
 // Adds a group that fits in a pause. Returns false, and changes nothing, if there's no room.

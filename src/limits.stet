@@ -43,6 +43,18 @@ pub RedrawRefusal is Shown {
   }
 }
 
+pub type BudgetRefusal =
+  // Something that's waiting needs this many cycles, so no lower budget will do.
+  | over_budget(Int)
+
+pub BudgetRefusal is Shown {
+  fn text(self) -> Text {
+    match self {
+      :over_budget(cycles) => "what's waiting needs a budget of at least {cycles} cycles"
+    }
+  }
+}
+
 // What the console charges for the commands that are chosen for a group by itself.
 pub fn cycles_alone(group: Patch, costs: Costs) -> Int {
   require group.size <= capacity
