@@ -2,11 +2,12 @@
 
 import random
 import vblank {
-  Column, Cost, Costs, Options, Picture, Queue, Rectangle, RedrawRefusal, Refusal, Row, Write,
+  BudgetRefusal, Column, Cost, Costs, Options, Picture, Queue, Rectangle, RedrawRefusal, Refusal,
+  Row, Write,
 }
 import ../src/drawing { Block, Pattern, play }
 
-pub type Step = draw(Block) | draw_corner(Block) | redraw(Area) | frame
+pub type Step = draw(Block) | draw_corner(Block) | redraw(Area) | set_budget(u32) | frame
 
 // A redraw, which is cut off at the edges of the map.
 pub data Area { column: Column, row: Row, width: u8, height: u8, pattern: Pattern, shade: Bool }
@@ -68,6 +69,11 @@ pub fn offer(edit queue: Queue, writes: [Write]) -> Refusal? {
   none
 }
 
+pub fn offer_budget(edit queue: Queue, budget: u32) -> BudgetRefusal? {
+  queue.set_budget(budget) catch refusal { return refusal }
+  none
+}
+
 // What a group costs when it has a pause to itself.
 pub fn cycles_alone(writes: [Write], costs: Costs) -> Int {
   var roomy = Queue.new(Options { budget: u32.max_value(), costs })
@@ -87,6 +93,9 @@ pub fn random_costs(edit rng: random.Rng) -> Costs {
     vertical_fill: random_cost(edit rng),
   }
 }
+
+// These are often close to what a block or a single cell costs.
+pub fn random_budget(edit rng: random.Rng) -> u32 { u32(rng.below([30, 150, 700][rng.below(3)])) }
 
 // A third of these are single cells.
 pub fn random_block(edit rng: random.Rng, largest: Int) -> Block {

@@ -2,10 +2,11 @@
 // games in rules.tests give each group its own values. These share two, so fills span groups.
 
 import random
-import vblank { Options, Picture, Queue, RedrawRefusal, Refusal, Write }
+import vblank { BudgetRefusal, Options, Picture, Queue, RedrawRefusal, Refusal, Write }
 import ../src/drawing { Block, Pattern, play }
 import ./games {
-  Area, Step, cycles_alone, offer, offer_redraw, random_area, random_block, random_costs,
+  Area, Step, cycles_alone, offer, offer_budget, offer_redraw, random_area, random_block,
+  random_budget, random_costs,
 }
 
 type Cells = Map<Int, u8>
@@ -18,10 +19,13 @@ fn overlaid(older: Cells, newer: Cells) -> Cells {
   cells
 }
 
+fn price(cells: Cells, options: Options) -> Int {
+  cycles_alone(cells.map((address, value) => Write { address: u16(address), value }), options.costs)
+}
+
 fn why_too_large(cells: Cells, options: Options) -> Refusal? {
   if cells.size > 120 { return :over_capacity(cells.size) }
-  writes = cells.map((address, value) => Write { address: u16(address), value })
-  cycles = cycles_alone(writes, options.costs)
+  cycles = price(cells, options)
   if cycles > options.budget { :over_budget(cycles) } else { none }
 }
 
@@ -64,6 +68,14 @@ fn Model.offer_redraw(edit self, writes: [Write]) -> RedrawRefusal? {
   none
 }
 
+fn Model.offer_budget(edit self, budget: u32) -> BudgetRefusal? {
+  var prices = @groups.map(group => price(group, @options))
+  if not @redraw.is_empty() { prices.push(cycles_alone(@redraw[..1], @options.costs)) }
+  if prices.max() is some(cycles) and cycles > budget { return :over_budget(cycles) }
+  @options.budget = budget
+  none
+}
+
 fn Model.first_changes(self, count: Int) -> Cells {
   var cells = Cells()
   for group in @groups[..count] { cells = overlaid(cells, group) }
@@ -95,12 +107,14 @@ fn Model.end_frame(edit self, sent: Int, drawn: Int) {
 
 type Game {
   queue: Queue,
-  twin: Queue,  // This is given the same writes, and no redraws.
+  twin: Queue,  // This is given the same writes and budgets, and no redraws.
   model: Model,
   picture: Picture = [0; 960],
   spanning_fills: Int = 0,
   shared_frames: Int = 0,  // Those with both groups and a part of a redraw.
   stall_warnings: Int = 0,
+  busy_cuts: Int = 0,  // The times that the budget was lowered with groups waiting.
+  refused_cuts: Int = 0,
 }
 
 fn Game.new(options: Options) -> Game {
@@ -120,6 +134,17 @@ fn Game.redraw(edit self, area: Area) {
   expect refusal == @model.offer_redraw(writes)
   expect @queue.backlog() == @model.backlog() and @queue.redraw_left() == @model.redraw.size
   if refusal is none and writes.size > 0 { @picture = area.picture(0) }
+}
+
+fn Game.set_budget(edit self, budget: u32) -> BudgetRefusal? {
+  is_busy_cut = budget < @model.options.budget and @model.backlog() > 0
+  refusal = offer_budget(edit @queue, budget)
+  expect refusal == @model.offer_budget(budget) and @queue.options == @model.options
+  expect @queue.backlog() == @model.backlog() and @queue.redraw_left() == @model.redraw.size
+  if refusal is none { @twin.set_budget(budget) }
+  @busy_cuts += Int(is_busy_cut and refusal is none)
+  @refused_cuts += Int(refusal is not none)
+  refusal
 }
 
 fn Game.show_frame(edit self) {
@@ -178,6 +203,7 @@ test "the queue agrees with a plain list of groups" (options: Options, steps: Li
       :draw(block) => game.draw(block)
       :draw_corner(block) => game.draw(Block { ..block, width: 1, height: 1 })
       :redraw(area) => game.redraw(area)
+      :set_budget(budget) => { _ = game.set_budget(budget) }
       :frame => game.show_frame()
     }
   }
@@ -247,4 +273,42 @@ test "long games do share frames with redraws, and warn of stalls" {
   }
 
   expect shared_frames >= 20 and stall_warnings >= 20
+}
+
+fn long_game_with_budgets(edit rng: random.Rng, options: Options) -> Game {
+  var game = Game.new(options)
+  largest = 1 + rng.below(7)
+  steps_per_frame = 1 + rng.below(12)
+  for _ in 0..60 {
+    if rng.below(steps_per_frame) == 0 { game.show_frame() }
+    if rng.below(12) == 0 { game.redraw(random_area(edit rng)) }
+    if rng.below(4) == 0 and game.set_budget(random_budget(edit rng)) is some(:over_budget(least)) {
+      expect game.set_budget(u32(least - 1)) == :over_budget(least)
+      expect game.set_budget(u32(least)) is none
+    }
+
+    game.draw(Block { ..random_block(edit rng, largest), pattern: Pattern.all[rng.below(2)] })
+  }
+
+  game.drain()
+  game
+}
+
+test "the queue agrees with a plain list in a long game whose budget changes" (seed: u64) {
+  set_time_limit(120s)
+
+  var rng = random.new(seed)
+  options = Options { costs: random_costs(edit rng), patience: u8(1 + rng.below(4)) }
+  _ = long_game_with_budgets(edit rng, options)
+}
+
+test "long games do lower the budget with groups waiting, and are sometimes refused" {
+  var rng = random.new(1), busy_cuts = 0, refused_cuts = 0
+  for _ in 0..10 {
+    game = long_game_with_budgets(edit rng, Options {})
+    busy_cuts += game.busy_cuts
+    refused_cuts += game.refused_cuts
+  }
+
+  expect busy_cuts >= 20 and refused_cuts >= 20
 }

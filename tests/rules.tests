@@ -5,7 +5,8 @@ import random
 import vblank { Memory, Options, Picture, Queue, Write, memory_size }
 import ../src/drawing { Block, play }
 import ./games {
-  Area, Step, cycles_alone, offer, offer_redraw, random_area, random_block, random_costs,
+  Area, Step, cycles_alone, offer, offer_budget, offer_redraw, random_area, random_block,
+  random_budget, random_costs,
 }
 
 // A value's upper bits are the number of the group or redraw that wrote it, so the screen shows
@@ -72,6 +73,20 @@ fn Game.redraw(edit self, area: Area) {
   @accepted += 1
 }
 
+// The groups that are awaited keep the waits that they were promised.
+fn Game.set_budget(edit self, budget: u32) {
+  before = copy @queue
+  if offer_budget(edit @queue, budget) is not none {
+    expect @queue == before and budget < before.options.budget and not before.is_drained()
+    return
+  }
+
+  expect @queue.options == Options { ..before.options, budget }
+  var restored = copy @queue
+  restored.set_budget(before.options.budget)
+  expect restored == before
+}
+
 // The frames that send the backlog.
 fn drained(take queue: Queue, picture: Picture) -> List<List<u8>> {
   var frames = List<List<u8>>()
@@ -125,6 +140,7 @@ test "the rules hold with any budget and costs" (options: Options, steps: List<S
       :draw(block) => game.draw(block)
       :draw_corner(block) => game.draw(Block { ..block, width: 1, height: 1 })
       :redraw(area) => game.redraw(area)
+      :set_budget(budget) => game.set_budget(budget)
       :frame => game.show_frame()
     }
   }
@@ -160,6 +176,23 @@ test "the rules hold in a long game with redraws" (seed: u64) {
   for _ in 0..60 {
     if rng.below(steps_per_frame) == 0 { game.show_frame() }
     if rng.below(6) == 0 { game.redraw(random_area(edit rng)) }
+    game.draw(random_block(edit rng, largest))
+  }
+
+  game.drain()
+}
+
+test "the rules hold in a long game whose budget changes" (seed: u64) {
+  set_time_limit(120s)
+
+  var rng = random.new(seed)
+  var game = Game { queue: Queue.new(Options { costs: random_costs(edit rng) }) }
+  largest = 1 + rng.below(7)
+  steps_per_frame = 1 + rng.below(12)
+  for _ in 0..60 {
+    if rng.below(steps_per_frame) == 0 { game.show_frame() }
+    if rng.below(12) == 0 { game.redraw(random_area(edit rng)) }
+    if rng.below(3) == 0 { game.set_budget(random_budget(edit rng)) }
     game.draw(random_block(edit rng, largest))
   }
 
