@@ -14,6 +14,12 @@ fn queue_of(writes: [Write], options: Options = Options {}) -> Queue {
   queue
 }
 
+fn queue_of_pairs(writes: [Write]) -> Queue {
+  var queue = Queue.new()
+  for pair in writes.chunks(2) { queue.write_group(pair) }
+  queue
+}
+
 // Writes a column, a score and a color, and sends them.
 fn ordinary_frame(column: [Write]) -> Int {
   var queue = Queue.new()
@@ -34,6 +40,12 @@ fn with_group(start: Queue, group: [Write]) -> Int {
   queue.backlog()
 }
 
+fn with_budget(start: Queue, budget: u32) -> Int {
+  var queue = copy start
+  queue.set_budget(budget)
+  queue.options.budget
+}
+
 fn loading(take queue: Queue, rectangle: Rectangle) -> Queue {
   queue.redraw(rectangle, :picture)
   queue
@@ -51,6 +63,7 @@ fn main() {
   scattered = timing.inputs([spaced(7)])
   full = timing.inputs([queue_of(spaced(1)), queue_of(spaced(7))])
   full_of_scattered = timing.inputs([queue_of(spaced(7))])
+  full_of_pairs = timing.inputs([queue_of_pairs(spaced(7))])
   unlimited = Queue.new(Options { budget: u32.max_value() })
   roomy = timing.inputs([queue_of(spaced(1), Options { budget: 2000 })])
   cover = spaced(1)
@@ -68,6 +81,9 @@ fn main() {
     bench.time("a frame from 120 scattered cells", full_of_scattered, queue => first_frame(queue))
     bench.time("a group of 120 scattered cells", scattered, group => with_group(unlimited, group))
     bench.time("a group that supersedes 120 writes", roomy, queue => with_group(queue, cover))
+    bench.time("raise a full queue's budget", full, queue => with_budget(queue, 1000))
+    bench.time("lower a full queue's budget", full, queue => with_budget(queue, 300))
+    bench.time("lower it, with 60 groups of two", full_of_pairs, queue => with_budget(queue, 300))
     bench.time(
       "ask to redraw the whole map",
       idle,
