@@ -5,12 +5,12 @@ import ./src/bursts
 import ./src/history {
   Accepted, Place, after_arrival, after_drawing, after_frame, explains, is_spared_from, replayed,
 }
-import ./src/limits { cycles_alone }
+import ./src/limits { cycles_alone, cycles_for_one_cell }
 import ./src/patch { Patch, overlaid }
 import ./src/video { last_value }
 import ./vblank {
-  Address, Costs, Frame, Memory, Options, Picture, Queue, Rectangle, Refusal, Tiles, Write,
-  capacity, palette_start,
+  Address, BudgetRefusal, Costs, Frame, Memory, Options, Picture, Queue, Rectangle, Refusal, Tiles,
+  Write, capacity, palette_start,
 }
 
 pub type Game {
@@ -101,6 +101,10 @@ fn tile_at(cell: Int, tiles: Tiles, picture: Picture) -> u8 {
   if tiles is :tile(tile) { tile } else { picture[cell] }
 }
 
+pub fn Game.set_budget(edit self, budget: u32) {
+  @queue.set_budget(budget) catch _ {}
+}
+
 // The rules hold even in a frame that isn't lent the picture.
 pub fn Game.show_frame(edit self, lends_picture: Bool) -> Frame {
   claim @direct == old @direct
@@ -186,6 +190,10 @@ pub fn Watcher.redraw(edit self, rectangle: Rectangle, tiles: Tiles) {
   @queue.redraw(rectangle, tiles) catch _ {}
 }
 
+pub fn Watcher.set_budget(edit self, budget: u32) {
+  @queue.set_budget(budget) catch _ {}
+}
+
 pub fn Watcher.next_frame(edit self, picture: read Picture?) -> Frame {
   // Rule 6. Steady growth always gets a warning, and a burst that's draining strains one frame.
   claim if @growing_frames >= @queue.options.patience { result.is_falling_behind }
@@ -232,8 +240,8 @@ pub fn Watcher.next_frame(edit self, picture: read Picture?) -> Frame {
   frame
 }
 
-// Rule 10. Two queues are given the same writes, and only one is given redraws. They always have
-// the same groups in line, and the same reasons to warn of them.
+// Rule 10. Two queues are given the same writes and budgets, and only one is given redraws. They
+// always have the same groups in line, and the same reasons to warn of them.
 pub type Twins { busy: Queue, plain: Queue }
   claim @busy.has_same_writes(@plain) and @plain.redraw_left() == 0
 
@@ -261,6 +269,20 @@ pub fn Twins.write_group(edit self, writes: [Write]) -> (Refusal?, Refusal?) {
 
 pub fn Twins.redraw(edit self, rectangle: Rectangle, tiles: Tiles) {
   @busy.redraw(rectangle, tiles) catch _ {}
+}
+
+// The queue with redraws is asked first, since it alone may refuse a budget that's too low for any
+// write. The other then keeps its budget too.
+pub fn Twins.set_budget(edit self, budget: u32) -> (BudgetRefusal?, BudgetRefusal?) {
+  claim if budget >= cycles_for_one_cell(@busy.options.costs) {
+    (result.0 is none) == (result.1 is none)
+  }
+
+  var first: BudgetRefusal? = none, second: BudgetRefusal? = none, changed = copy @plain
+  @busy.set_budget(budget) catch refusal { first = refusal }
+  changed.set_budget(budget) catch refusal { second = refusal }
+  if first is none { @plain = changed }
+  (first, second)
 }
 
 pub fn Twins.next_frame(edit self, picture: read Picture?) -> (Frame, Frame) {

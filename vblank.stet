@@ -244,9 +244,33 @@ pub fn Queue.redraw(edit self, rectangle: Rectangle, tiles: Tiles) fails RedrawR
   @area = Redraw.of(rectangle, tiles)
 }
 
+// Whether each thing that's waiting could still be sent with another budget.
+internal spec fn Queue.can_drain_with(self, budget: u32) -> Bool {
+  all_fit(@groups(), Options { ..@options, budget })
+    and (@area.left == 0 or cycles_for_one_cell(@options.costs) <= budget)
+}
+
 // Changes the cycles in a pause, from now on. A budget is refused if a waiting group wouldn't fit
 // in it, or one cell of a waiting redraw, since that could then never be sent.
 pub fn Queue.set_budget(edit self, budget: u32) fails BudgetRefusal {
+  claim succeeds == (old self).can_drain_with(budget)
+  claim if budget >= old @options.budget or (old self).is_drained() { succeeds }
+  claim if succeeds {
+    identical(self, Queue { ..old self, options: Options { ..old @options, budget } })
+  } else {
+    identical(self, old self)
+  }
+
+  // A refusal gives the lowest budget that would be accepted.
+  claim if fails :over_budget(least) {
+    budget < least <= @options.budget
+      and every other: u32 { @can_drain_with(other) == (other >= least) }
+  }
+
+  claim never allocates
+  claim never panics
+  claim terminates
+
   // What's waiting fits the present budget, so only a lower one needs it priced.
   if budget < @options.budget {
     for_redraw = if @area.left > 0 { cycles_for_one_cell(@options.costs) } else { 0 }

@@ -7,7 +7,9 @@ part proofs/backlog
 import ./bitmap { Walk, holds }
 import ./commands { Costs, capacity }
 import ./limits { Options, cycles_alone, fits, why_too_large }
-import ./line { cell_count, combined, final_value, final_value_of_both, joined, overlap, partner }
+import ./line {
+  all_fit, cell_count, combined, final_value, final_value_of_both, joined, overlap, partner,
+}
 import ./patch { Patch, overlaid, same_changes_are_equal }
 import ./video { Address, Write }
 
@@ -96,12 +98,27 @@ pub fn Backlog.first_changes(self, count: Size) -> Patch {
 
 // The most that any one group costs alone, or 0 if none is waiting.
 pub fn Backlog.costliest_group(self, costs: Costs) -> Int {
+  claim result >= 0
+  claim every options: Options {
+    if options.costs == costs { all_fit(@groups(), options) == (result <= options.budget) }
+  }
+
   var most = 0, start: Size = 0
   while start < @size {
+    invariant start <= @size and @is_boundary(start) and most >= 0
+    invariant every options: Options {
+      if options.costs == costs {
+        all_fit(groups_in(@entries[..start]), options) == (most <= options.budget)
+      }
+    }
+
     decreases @size - start
 
     (_, end) = @group_around(start)
-    most = max(most, cycles_alone(with_older(Patch.new(), @entries[start..end]), costs))
+    group = with_older(Patch.new(), @entries[start..end])
+    proof same_changes_are_equal(group, patch_of(@entries[start..end]))
+    prove groups_in(@entries[..end]) == groups_in(@entries[..start]) + [group]
+    most = max(most, cycles_alone(group, costs))
     start = end
   }
 
