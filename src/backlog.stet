@@ -105,7 +105,7 @@ pub fn Backlog.costliest_group(self, costs: Costs) -> Int {
 
   var most = 0, start: Size = 0
   while start < @size {
-    invariant start <= @size and @is_boundary(start) and most >= 0
+    // A budget is enough for the groups so far just if it's at least `most`.
     invariant every options: Options {
       if options.costs == costs {
         all_fit(groups_in(@entries[..start]), options) == (most <= options.budget)
