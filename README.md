@@ -51,6 +51,29 @@ fn main() {
 }
 ```
 
+The budget can change at any time, with writes or a redraw waiting. Raising it always works. Lowering it is refused while something that's waiting wouldn't fit:
+
+```stet
+import homebrew/vblank { Memory, Queue, Write, memory_size }
+
+fn main() {
+  var queue = Queue.new(), memory: Memory = [0; memory_size]
+  queue.set_budget(1000)  // A loading screen has cycles to spare.
+  queue.write_group(List.filled_by(96, i => Write.tile(i % 32, i / 32, u8(i))))
+
+  // Sampled sound will take half of each pause, so it has to wait until the budget is down.
+  while queue.options.budget > 300 {
+    queue.set_budget(300) catch :over_budget(cycles) {
+      Console.print("a group needs {cycles} cycles")  // a group needs 792 cycles
+    }
+
+    queue.next_frame().commands.apply(edit memory)
+  }
+
+  Console.print("start the sound")
+}
+```
+
 The demo plays a short scene, and prints its commands and screens:
 
     stet build demo/main.stet -o tmp/demo && tmp/demo
@@ -58,6 +81,7 @@ The demo plays a short scene, and prints its commands and screens:
 | Call | What it does |
 |-|-|
 | `Queue.new(Options { budget, costs, patience })` | Makes a queue. Each option has a default: 600 cycles, the costs below, and 4. |
+| `set_budget(cycles)` | Changes the budget until the next change. `options.budget` shows the one in force. |
 | `write(write)` | Queues one write. |
 | `write_group(writes)` | Queues writes that have to appear in the same frame. |
 | `backlog()` | Counts the writes that are waiting. A queue holds 120. |
@@ -66,9 +90,11 @@ The demo plays a short scene, and prints its commands and screens:
 | `next_frame()`, `next_frame(picture)` | Return the next pause's `commands`, with `cycles`, `backlog`, `redraw_left` and `is_falling_behind`. |
 | `commands.bytes()`, `.iter()`, `.apply(edit memory)` | Give the packed list, decode it, or run it. |
 
-A write or a group can fail with a `Refusal`. After `:full`, try again once a frame has made room. `:over_budget(cycles)` and `:over_capacity(cells)` mean that the group will never be accepted, so split it.
+A write or a group can fail with a `Refusal`. After `:full`, try again once a frame has made room. `:over_budget(cycles)` means that the group will never be accepted with this budget, and `:over_capacity(cells)` with any, so split it.
 
 A redraw can fail with a `RedrawRefusal`. `:over_budget(cycles)` means that even one cell is too much for a pause. One redraw waits at a time, and `:busy` means that the new rectangle doesn't cover every cell that's left of it. If it does, the new redraw replaces it. An empty rectangle is accepted, and does nothing.
+
+A change of budget can fail with a `BudgetRefusal`. `:over_budget(cycles)` means that a waiting group, or one cell of a waiting redraw, needs more than the new budget, and gives the lowest budget that would be accepted. **The old budget then stays in force,** so don't shorten the pause yet. Try again after a frame. Groups that have merged count as one, and go on merging up to the budget in force, so if you keep writing, lower it to `cycles` in the meantime.
 
 The queue doesn't keep the picture. Leave it unchanged until the redraw is done, and pass it to every `next_frame`. **A frame that isn't lent the picture sends none of that redraw,** and can be stalled.
 
@@ -93,6 +119,7 @@ A command may carry on into the next row, or from the map into the palette. To c
 - **How it's joined.** Two cells touch if their addresses differ by 1 or by 32. So the end of a row touches the start of the next, and the map touches the palette, but cells that meet only at a corner don't touch. A *shape* is all the cells that are linked by touching. For each shape, the queue tries all rows, all columns, and each cell along its longer line. It finds the best split of each into runs and fills, and takes the cheapest.
 - **What it costs.** A set of cells costs the sum of what its shapes cost alone. That price decides whether a group is accepted, the number in `:over_budget`, whether groups merge, and what a frame sends. One connected shape can still be priced above its cheapest possible commands, and be refused for that. A 7 by 7 block of vertical stripes and a 10-letter label cost 538 cycles if they don't touch, but are refused at 640 if the label carries on from the block's last row.
 - **When a redraw is sent.** It counts as single writes, all made when it's accepted, but takes none of the 120 places. Earlier writes stay in line, and a later accepted write takes its cell out of the redraw. A frame that carries no group over adds the redraw's cells, lowest address first: all if they fit, or else up to a point where one more wouldn't. They're joined and priced with the groups' cells, and together must fit the budget and be at most 120. A cell that both write gets the redraw's tile.
+- **When the budget changes.** Later frames are planned with it, and later writes, groups and redraws are accepted, refused and merged by it. The change itself sends nothing, and what's waiting keeps its place and isn't merged afresh. The counts toward the warning carry on.
 - **When it warns of a redraw.** A frame is *stalled* if it sends none of a waiting redraw, and carries over at least as many writes as the frame before. Stalled frames count until a frame sends some of a redraw, or finds none waiting. Frames warn while that count is at least `patience`, even with a backlog of 0.
 - **When it warns of writes.** A frame starts the warning if it adds to one of these counts, and that count is then at least `patience`. The warning lasts until the backlog is down to half its peak.
   - *Rises:* frames that carried over more than the one before. Each counts until the backlog is back down to where that rise started.
@@ -105,18 +132,21 @@ A queue is 688 bytes and a frame is 512. A call also uses up to about 16 KB of s
 
 While a level loads, it takes 19 µs to write a score and plan the frame, or 27 µs if the redraw is four columns wide. Asking to redraw the whole map takes 0.4 µs.
 
+Raising the budget takes a few nanoseconds. Lowering it prices each waiting group, which for 120 single writes takes up to twice as long as picking a frame from a full queue.
+
 ## What's proved
 
-These hold with any budget and costs, after any calls in any order. The claims about one call are in vblank.stet and src/bursts.stet, and those about several calls or a whole game are in proved.stet.
+These hold with any budget and costs, after any calls in any order, including changes of budget. The claims about one call are in vblank.stet and src/bursts.stet, and those about several calls or a whole game are in proved.stet.
 
-- **Budget.** A frame's bytes never cost more than the budget, and `frame.cycles` is their exact cost.
+- **Budget.** A frame's bytes never cost more than the budget that's in force when it's planned, and `frame.cycles` is their exact cost.
+- **Changing the budget.** A change is refused just if a waiting group, or one cell of a waiting redraw, costs more alone than the new budget. The refusal gives the lowest budget that would be accepted, and changes nothing. An accepted change alters the budget and nothing else, and no other call alters the options.
 - **Groups.** After every frame, video memory is what you'd get by making some of the accepted groups, each one whole, and some of the redraws' cells, in the order that they were accepted. So no frame shows part of a group, even after merging.
 - **Order.** A queue can always be drained, and video memory then equals the result of making every accepted write and redraw in order.
 - **Waiting.** A group is on the screen within one frame for each group in line once it's accepted, whatever is written later. That's at most `backlog()` frames, and at most 120.
 - **Frames.** A frame takes whole groups from the front: all of them if they fit, and otherwise at least one, up to a point where one more wouldn't fit. If that leaves no group, it adds a redraw's cells as described above. Its commands write just those cells, and are empty if nothing was waiting. `frame.backlog` and `frame.redraw_left` are the numbers of writes and cells that are left.
 - **Refusals.** `write` and `write_group` follow one rule. A group is refused if it has over 120 cells, if the commands chosen for it are over the budget, or if there's no room for it after merging, and otherwise it's accepted. A refusal gives the right reason and number, and leaves the waiting writes as they were. `:full` never happens while the backlog and the group's cells add up to 120 or less.
-- **Redraws.** A redraw is accepted or refused just as described above, with the right reason and number, and a refused or empty one changes nothing. An accepted write or group takes just its own cells out, and a refused one takes none. A frame that starts with no writes waiting sends at least one cell, so long as it's lent any picture that's needed.
-- **Redraws hold nothing up.** Of two queues that are given the same writes, one with redraws and one without, both accept and refuse the same ones, and have the same groups waiting after every call. A frame that sends none of a redraw has the same bytes in both.
+- **Redraws.** A redraw is accepted or refused just as described above, with the right reason and number, and a refused or empty one changes nothing. An accepted write or group takes just its own cells out, and a refused one takes none. A frame that starts with no writes waiting sends at least one cell, so long as it's lent any picture that's needed. If it isn't, it sends none.
+- **Redraws hold nothing up.** Of two queues that have the same budgets and are given the same writes, one with redraws and one without, both accept and refuse the same ones, and have the same groups waiting after every call. A frame that sends none of a redraw has the same bytes in both. They also accept the same changes of budget, so long as the new budget is enough for one cell.
 - **Commands.** They're whole, stay inside video memory, and never cost more than a `horizontal_run` for each cell would. `apply` and `iter` read them as the console does.
 - **Prices.** Two sets of cells that don't touch cost together exactly what they cost apart, added up. No set costs more than the queue's commands would if it laid out the whole set in any one of its three ways.
 - **Warnings.** A frame warns if it's a rise and `patience` rises still count, or if it's a full frame and `patience` of those still count. So a backlog that keeps gaining gets a warning, whether the growth is steady, slow or uneven. It also warns while `patience` stalled frames count. Otherwise a frame doesn't warn unless, since a frame last left a backlog of 0, at least `patience` frames have been rises or full. A frame that's lent any picture it needs is only stalled if the backlog has changed since the last one. So with a patience of 2 or more, what's written to an idle queue between two frames never warns by itself.
