@@ -94,7 +94,7 @@ A write or a group can fail with a `Refusal`. After `:full`, try again once a fr
 
 A redraw can fail with a `RedrawRefusal`. `:over_budget(cycles)` means that even one cell is too much for a pause. One redraw waits at a time, and `:busy` means that the new rectangle doesn't cover every cell that's left of it. If it does, the new redraw replaces it. An empty rectangle is accepted, and does nothing.
 
-A change of budget can fail with a `BudgetRefusal`. `:over_budget(cycles)` means that a waiting group, or one cell of a waiting redraw, needs more than the new budget, and gives the lowest budget that would be accepted. **The old budget then stays in force,** so don't shorten the pause yet. Try again after a frame. Groups that have merged count as one, and go on merging up to the budget in force, so if you keep writing, lower it to `cycles` in the meantime.
+A change of budget can fail with a `BudgetRefusal`. `:over_budget(cycles)` means that a waiting group, or one cell of a waiting redraw, needs more than the new budget, and gives the lowest budget that would be accepted. **The old budget then stays in force,** so don't shorten the pause yet. Try again after a frame. Groups that have merged count as one, and go on merging up to the budget in force, so a game that keeps writing can be refused after every frame. Calling `set_budget(u32(cycles))` in the meantime stops them from growing. The sure way is to hold your writes back until the change is accepted.
 
 The queue doesn't keep the picture. Leave it unchanged until the redraw is done, and pass it to every `next_frame`. **A frame that isn't lent the picture sends none of that redraw,** and can be stalled.
 
@@ -138,19 +138,22 @@ Raising the budget takes a few nanoseconds. Lowering it prices each waiting grou
 
 These hold with any budget and costs, after any calls in any order, including changes of budget. The claims about one call are in vblank.stet and src/bursts.stet, and those about several calls or a whole game are in proved.stet.
 
-- **Budget.** A frame's bytes never cost more than the budget that's in force when it's planned, and `frame.cycles` is their exact cost.
-- **Changing the budget.** A change is refused just if a waiting group, or one cell of a waiting redraw, costs more alone than the new budget. The refusal gives the lowest budget that would be accepted, and changes nothing. An accepted change alters the budget and nothing else, and no other call alters the options.
-- **Groups.** After every frame, video memory is what you'd get by making some of the accepted groups, each one whole, and some of the redraws' cells, in the order that they were accepted. So no frame shows part of a group, even after merging.
-- **Order.** A queue can always be drained, and video memory then equals the result of making every accepted write and redraw in order.
-- **Waiting.** A group is on the screen within one frame for each group in line once it's accepted, whatever is written later. That's at most `backlog()` frames, and at most 120.
-- **Frames.** A frame takes whole groups from the front: all of them if they fit, and otherwise at least one, up to a point where one more wouldn't fit. If that leaves no group, it adds a redraw's cells as described above. Its commands write just those cells, and are empty if nothing was waiting. `frame.backlog` and `frame.redraw_left` are the numbers of writes and cells that are left.
-- **Refusals.** `write` and `write_group` follow one rule. A group is refused if it has over 120 cells, if the commands chosen for it are over the budget, or if there's no room for it after merging, and otherwise it's accepted. A refusal gives the right reason and number, and leaves the waiting writes as they were. `:full` never happens while the backlog and the group's cells add up to 120 or less.
-- **Redraws.** A redraw is accepted or refused just as described above, with the right reason and number, and a refused or empty one changes nothing. An accepted write or group takes just its own cells out, and a refused one takes none. A frame that starts with no writes waiting sends at least one cell, so long as it's lent any picture that's needed. If it isn't, it sends none.
-- **Redraws hold nothing up.** Of two queues that have the same budgets and are given the same writes, one with redraws and one without, both accept and refuse the same ones, and have the same groups waiting after every call. A frame that sends none of a redraw has the same bytes in both. They also accept the same changes of budget, so long as the new budget is enough for one cell.
+- **Budget.** A frame's commands never cost more than the budget that's in force when it's planned, and `frame.cycles` is their exact cost.
+- **Changing the budget.** A change is refused only if a waiting group, or one cell of a waiting redraw, costs more by itself than the new budget, and then it always is. Groups that have merged count as one. A refusal gives the lowest budget that would be accepted, and changes nothing. An accepted change alters only the budget, and no other call alters the options.
+- **Groups.** No group is split between frames, even after merging. After every frame, video memory is what you'd get by making some of the accepted groups and redraw cells, in the order that they were accepted, with each group whole. A later write or redraw can still cover part of a group, even in the frame that sends it.
+- **Order.** If you stop writing, and lend any picture that's needed, the queue drains. Video memory then equals the result of making every accepted write and redraw in order.
+- **Waiting.** Once a group is accepted, it's sent within one frame for each group that's then in line, whatever is written later. That's at most `backlog()` frames, and at most 120.
+- **Frames.** A frame takes whole groups from the front: all of them if they fit, and otherwise at least one, up to a point where one more wouldn't fit. If no group is left waiting, it adds a redraw's cells as "When a redraw is sent" describes. Its commands write just those cells, and are empty if nothing was waiting. `frame.backlog` and `frame.redraw_left` count the writes and cells that are left.
+- **Refusals.** A write or a group is refused if it has over 120 cells, if the commands chosen for it are over the budget, or if there's no room for it after merging. Otherwise it's accepted. A refusal gives the right reason and number, and leaves the waiting writes as they were. `:full` never happens while the backlog and the group's cells add up to 120 or less.
+- **Redraws.** A redraw is accepted or refused as "Using it" describes, with the right reason and number. A refused or empty one changes nothing. An accepted write or group takes just its own cells out of a redraw, and a refused one takes none. A frame that starts with no writes waiting sends at least one of the redraw's cells, unless it needs a picture that isn't lent. Then it sends none.
+- **Redraws hold nothing up.** With the same budgets, each write is accepted or refused, and leaves the queue, just as it would with no redraw. A frame that sends none of a redraw has the same bytes as it would with no redraw. A redraw only blocks a change of budget that's too low for one cell.
 - **Commands.** They're whole, stay inside video memory, and never cost more than a `horizontal_run` for each cell would. `apply` and `iter` read them as the console does.
-- **Prices.** Two sets of cells that don't touch cost together exactly what they cost apart, added up. No set costs more than the queue's commands would if it laid out the whole set in any one of its three ways.
-- **Warnings.** A frame warns if it's a rise and `patience` rises still count, or if it's a full frame and `patience` of those still count. So a backlog that keeps gaining gets a warning, whether the growth is steady, slow or uneven. It also warns while `patience` stalled frames count. Otherwise a frame doesn't warn unless, since a frame last left a backlog of 0, at least `patience` frames have been rises or full. A frame that's lent any picture it needs is only stalled if the backlog has changed since the last one. So with a patience of 2 or more, what's written to an idle queue between two frames never warns by itself.
+- **Prices.** Two sets of cells that don't touch cost together exactly the sum of what they cost apart. Choosing a layout for each shape never costs more than using any one of the three layouts for them all.
+- **When it must warn.** "How it decides" says what rises, full frames and stalled frames are, and how long each counts. A rise warns once `patience` rises count, and a full frame warns once `patience` full frames count. So a backlog that keeps growing gets a warning, however slowly or unevenly it grows. Every frame warns while `patience` stalled frames count.
+- **When it mustn't warn.** Apart from stalled frames, a warning takes at least `patience` frames that rose or were full, since a frame last left a backlog of 0. If you lend any picture that's needed, a frame is only stalled if your writes have changed the backlog since the frame before. So with a patience of 2 or more, one burst of writes to a drained queue never warns by itself.
 - **Safety.** No call panics or runs forever, given arguments of the right types. The compiler also checks that a queue never uses the heap.
+
+**While you keep writing or redrawing, only an accepted group has a limit on its wait.** A redraw may never finish, a lower budget may never be accepted, and a group that's refused as `:full` may never find room. The warning doesn't always tell you. It ignores refused budgets, a redraw that's replaced before it finishes, and writes that are refused when the next frame empties the queue.
 
 The proofs stop at src/console.stet, which says what the console does with a list's bytes and what it charges. They also assume that you run every frame, in order, that nothing else writes to video memory, and that a picture that you lend is the redraw's own, unchanged.
 
@@ -159,7 +162,7 @@ The proofs stop at src/console.stet, which says what the console does with a lis
 - **That one shape's commands are cheap:** that the three layouts are the ones described above, and that each one's split into runs and fills is the best. So "too large" is proved only in terms of the commands that were chosen, and a group can be refused that other commands would fit in a pause.
 - **That a frame never writes a cell twice.**
 - **The rest of the warning:** counting new peaks, and that it lasts until half the peak and then ends.
-- **The sizes** of a queue and a frame, and **the addresses** that `Write.tile` and `Write.color` give, and that a `Rectangle` covers.
+- **The sizes** of a queue and a frame, **the addresses** that `Write.tile` and `Write.color` give, and which cells a `Rectangle` covers, if any.
 - **That `stet add` reports no guard or loop** that isn't proved (test/importer.sh).
 
 Generated games also check the proved rules again, by running each frame's bytes on a separate, plain console. Those in tests/rules.tests watch the screen, and those in tests/model.tests compare the queue with a plain list of groups and redraw cells, and with a queue that's given no redraws. Generated sets of cells in src/bursts.tests are priced against a plain version. Nothing checks the timings or the use of the stack.
