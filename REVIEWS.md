@@ -23,3 +23,28 @@ Each follows the written rules, but could hurt a game. The options are the defau
 7. **A large group can be refused as `:full` forever.** Before each frame, write four separate 30-cell runs and then retry a 70-cell group. It wasn't accepted in 200 frames, though frames did warn.
 
 A smaller thing: a refusal's `cycles` is an `Int` and `set_budget` takes a `u32`, so passing one to the other needs `u32(cycles)`.
+
+## 2027-01-08, a second look (7d3c1c9)
+
+**No bug found.** I looked where the review above didn't.
+
+### What I tried
+- Prices against brute force, for 7,500 small sets of cells in mid-map, across a row's end and at the palette. None cost more than the three layouts allow (but see 12). One in seven cost more than its cheapest commands, by up to 25%.
+- Five builds of a program that adds the package: development, plain, `--min`, `--no-avx512` and a release. They gave the same bytes as a Python host over 400 games and 41,000 frames. Those kept to the budget and drained to the right memory, and a saved copy of a queue replayed the same frames.
+- Getting around the types from an importer: changing `options`, forging a list or a reader, editing a `Write` or a `Rectangle` out of range, and using private modules. Each is refused, or panics in the caller.
+- The stack, from C builds. The compiler's largest estimate for a call is 15,520 bytes, as the README says. The package also releases, and builds as freestanding C.
+- Frames against the longest front of the queue that would fit. 13 of 2,196 stopped short, by at most 7 writes, which the README allows.
+- A patience from 60 to 255, with a backlog that grows by one a frame. Each first warned in just that frame.
+- A group that merges with 60 others. It took 0.3 ms, far more than any call that the README times.
+
+I built for JavaScript and Wasm, but didn't run either.
+
+### For the owner to decide
+As above, each could hurt a game, and the options are the defaults unless given.
+
+8. **Fading in at `redraw_left == 0`, as the README's example does, can show the old level.** Redraw the whole map with tile 7, and run 7 frames. Write addresses 840–899 and 900–959 as two groups of differing tiles. The next frame has a `redraw_left` of 0 and a backlog of 60, and 60 cells still show what was there before the redraw. Should a game wait for `is_drained()` instead?
+9. **A screen clear doesn't drop the writes that it supersedes.** Write addresses 0, 7, 14 and so on singly, 120 in all, and then clear the whole map. A palette write is still refused as `:full`. Six frames draw only tiles that the clear will wipe out, so it ends in the 15th frame, not the 8th. Nothing lets a game discard waiting writes or cancel a redraw at a change of scene, short of a new queue.
+10. **A later write can overtake the blackout that was meant to hide it.** Write address 500, then 40 single writes 7 apart from address 0, then a palette color, and then address 500 again. The second tile at 500 shows in the first frame, and the color only in the third. The game has to group the two, or wait for the color.
+11. **A plain window border can be refused, though it fits.** Group the 90 border cells of a box that's 23 wide and 24 high, with one tile for the corners, one for the top and bottom, and one for the sides. It's refused as `:over_budget(616)`, though four fills and four corners take 600. A border of 3 by 30 costs 500, where 388 would do. This is the limit in 5, on a much more ordinary shape.
+12. **Does a cell's "longer line" in rule 9 carry on past the end of a row?** Commands and shapes do, but lines don't, and neither README.md nor NOTES.md says so. Tile 1 at addresses 62–66, 95 and 127 costs 114, and is refused at a budget of 100. Moved 8 addresses lower, the same shape costs 92. A test expects lines to end with the row, so I took it as meant. If they should carry on, this breaks rule 9.
+13. **The warning can stay on for a game that keeps up.** Make 19 single writes, 7 addresses apart, before each of four frames, and 18 before each frame after that, never to a waiting cell. The backlog stays at 4 and nothing is refused, but 997 of 1,000 frames warned.
