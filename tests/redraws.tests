@@ -305,3 +305,98 @@ test "a refused redraw doesn't count toward the warning" {
   expect queue.redraw(rows(0, 0), :tile(1)) fails :busy
   expect not queue.warns()
 }
+
+// Asks for the whole picture before each of the frames in `asks`, which count from 1, and plays
+// until the queue is drained. Marks each frame that warns with a "!".
+fn warnings_for_asks(asks: [Int], patience: u8 = 4) -> Text {
+  var game = Game { queue: Queue.new(Options { patience }) }, marks = ""
+  while asks.any(ask => ask > marks.size) or not game.queue.is_drained() {
+    for ask in asks {
+      if ask == marks.size + 1 { game.queue.redraw(whole_map, :picture) }
+    }
+
+    marks.push(if game.pause().is_falling_behind { '!' } else { '.' })
+  }
+
+  expect game.screen[..960] == diagonals()[..]
+  marks
+}
+
+test "a redraw that's restarted before every frame warns until it's let finish" {
+  var game = Game {}
+  for number in 1..=17 {
+    if number <= 5 { game.queue.redraw(whole_map, :picture) }
+    frame = game.pause()
+    expect frame.redraw_left == 888 - 72 * max(number - 5, 0)
+    expect frame.is_falling_behind == (number >= 5)
+  }
+
+  last = game.pause()
+  expect outline(last) == "horizontal_run 936 x24" and not last.is_falling_behind
+}
+
+test "restarts count however seldom they come, unless each redraw finishes" {
+  expect warnings_for_asks([1, 11, 21, 31, 41]) == ".".repeat(40) + "!".repeat(13) + "."
+  expect warnings_for_asks([1, 15, 29, 43, 57, 71]) == ".".repeat(84)
+}
+
+test "several replacements before one frame are one restart" {
+  expect warnings_for_asks(List.filled(10, 1)) == ".".repeat(14)
+  expect warnings_for_asks(List.filled(10, 1), 2) == ".".repeat(14)
+  expect warnings_for_asks([1, 1], 1) == "!".repeat(13) + "."
+}
+
+test "a refused or empty redraw isn't a restart" {
+  var game = Game {}
+  for number in 1..=17 {
+    if number <= 4 {
+      game.queue.redraw(whole_map, :picture)
+    } else {
+      expect game.queue.redraw(top_left(1, 1), :tile(1)) fails :busy
+      game.queue.redraw(top_left(0, 0), :tile(1))
+    }
+
+    expect not game.pause().is_falling_behind and game.queue.is_drained() == (number == 17)
+  }
+}
+
+test "restarts outlast a change of budget, and one that finishes the redraw clears the count" {
+  var queue = Queue.new(Options { patience: 2 }), warnings = List<Bool>()
+  for budget in [100, 90, 110, 600, 100, 100, 100] {
+    queue.redraw(rows(0, 2), :tile(0))
+    queue.set_budget(u32(budget))
+    warnings.push(queue.warns())
+  }
+
+  expect warnings == [false, false, true, false, false, false, true]
+}
+
+test "a redraw whose cells were all written isn't replaced, but only a frame clears the count" {
+  var queue = Queue.new(Options { budget: 32, patience: 2 })
+  queue.redraw(top_left(1, 1), :tile(0))
+  queue.redraw(top_left(2, 1), :tile(0))
+  expect not queue.warns()
+
+  queue.write(Write.tile(1, 0, 'x'))
+  expect queue.redraw_left() == 0
+  queue.redraw(top_left(4, 1), :tile(0))
+  expect not queue.warns()
+
+  queue.redraw(top_left(4, 1), :tile(0))
+  expect queue.warns()
+}
+
+test "restarts and stalled frames are counted apart" {
+  var queue = Queue.new(Options { patience: 3 })
+  for _ in 0..3 {
+    queue.redraw(whole_map, :picture)
+    expect not queue.next_frame(diagonals()).is_falling_behind
+  }
+
+  expect [queue.warns(), queue.warns(), queue.warns()] == [false, false, true]
+}
+
+test "the count of restarts reaches any patience, and stays there" {
+  asks = List.filled_by(300, i => i + 1)
+  expect warnings_for_asks(asks, 255) == ".".repeat(255) + "!".repeat(57) + "."
+}
