@@ -164,6 +164,9 @@ pub type Watcher {
   rises: List<Size> = [],  // Each backlog that a frame grew from, and none has been back down to.
   // How many have been stalled, since one sent some of a redraw or found none.
   stalled_frames: Size = 0,
+  was_replaced: Bool = false,  // Whether a redraw was replaced unfinished since the last frame.
+  restarts: Size = 0,  // How many frames have followed that, since one left no cells of a redraw.
+  cells_redrawn: Size = 0,  // How many have been sent, since no cell of a redraw was waiting.
 }
   claim @queue.trend().rises.level == @last_backlog and @queue.trend().has_overflowed == @was_full
   claim @queue.trend().rises.list() == @rises and @rises.size >= @growing_frames
@@ -171,6 +174,11 @@ pub type Watcher {
   claim @queue.trend().growth() <= @strained_frames
   claim if @queue.trend().is_warning { @strained_frames >= @queue.options.patience }
   claim @queue.stalled_frames() == min(@stalled_frames, @queue.options.patience)
+
+  // Each restart gives the queue at most one more map to draw.
+  claim @cells_redrawn <= palette_start * (@restarts + 1)
+  claim @cells_redrawn + @queue.redraw_left()
+    <= palette_start * (@restarts + 1 + Int(@was_replaced))
 
 pub fn Watcher.new(options: Options) -> Watcher { Watcher { queue: Queue.new(options) } }
 
@@ -187,7 +195,10 @@ pub fn Watcher.write_group(edit self, writes: [Write]) {
 }
 
 pub fn Watcher.redraw(edit self, rectangle: Rectangle, tiles: Tiles) {
-  @queue.redraw(rectangle, tiles) catch _ {}
+  was_left = @queue.redraw_left()
+  @queue.redraw(rectangle, tiles) catch _ { return }
+  if rectangle.is_empty() { return }
+  if was_left > 0 { @was_replaced = true } else { @cells_redrawn = 0 }
 }
 
 pub fn Watcher.set_budget(edit self, budget: u32) {
@@ -216,8 +227,21 @@ pub fn Watcher.next_frame(edit self, picture: read Picture?) -> Frame {
     @stalled_frames <= old @stalled_frames
   }
 
+  // So does a redraw that keeps being restarted, however seldom.
+  claim if @restarts >= @queue.options.patience { result.is_falling_behind }
+
+  // Whatever the reason, a game is never sent map after map of a redraw that doesn't end, and not
+  // told.
+  claim result.is_falling_behind or @cells_redrawn < palette_start * @queue.options.patience
+
   was_left = @queue.redraw_left()
   frame = @queue.next_frame(picture)
+  (@restarts, @cells_redrawn) = if frame.redraw_left == 0 {
+    (0, 0)
+  } else {
+    (@restarts + Int(@was_replaced), @cells_redrawn + was_left - frame.redraw_left)
+  }
+
   @stalled_frames = if was_left == 0 or frame.redraw_left < was_left {
     0
   } else {
@@ -236,7 +260,7 @@ pub fn Watcher.next_frame(edit self, picture: read Picture?) -> Frame {
   @rises.push(@last_backlog)
   @rises.retain(start => start < frame.backlog)
   prove @queue.trend().rises.list() == @rises
-  (@last_backlog, @was_full) = (frame.backlog, false)
+  (@last_backlog, @was_full, @was_replaced) = (frame.backlog, false, false)
   frame
 }
 

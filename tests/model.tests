@@ -35,6 +35,8 @@ type Model {
   redraw: List<Write> = [],  // The cells that are left, lowest address first.
   last_backlog: Int = 0,
   stalls: Int = 0,
+  was_replaced: Bool = false,
+  restarts: Int = 0,
 }
 
 fn Model.backlog(self) -> Int { @groups.sum(group => group.size) }
@@ -64,6 +66,7 @@ fn Model.offer_redraw(edit self, writes: [Write]) -> RedrawRefusal? {
   if cycles > @options.budget { return :over_budget(cycles) }
   cells = cells_of(writes)
   if not @redraw.all(write => cells.has(write.address)) { return :busy }
+  if not @redraw.is_empty() { @was_replaced = true }
   @redraw = copy writes
   none
 }
@@ -102,7 +105,8 @@ fn Model.end_frame(edit self, sent: Int, drawn: Int) {
   }
 
   @redraw.remove_range(0, drawn)
-  @last_backlog = @backlog()
+  @restarts = if @redraw.is_empty() { 0 } else { @restarts + Int(@was_replaced) }
+  (@last_backlog, @was_replaced) = (@backlog(), false)
 }
 
 type Game {
@@ -113,6 +117,7 @@ type Game {
   spanning_fills: Int = 0,
   shared_frames: Int = 0,  // Those with both groups and a part of a redraw.
   stall_warnings: Int = 0,
+  restart_warnings: Int = 0,
   busy_cuts: Int = 0,  // The times that the budget was lowered with groups waiting.
   refused_cuts: Int = 0,
 }
@@ -184,11 +189,13 @@ fn Game.show_frame(edit self) {
 
   usual = @twin.next_frame()
   is_stalled = @model.stalls >= @model.options.patience
+  keeps_restarting = @model.restarts >= @model.options.patience
   expect frame.backlog == usual.backlog
-  expect frame.is_falling_behind == (usual.is_falling_behind or is_stalled)
+  expect frame.is_falling_behind == (usual.is_falling_behind or is_stalled or keeps_restarting)
   expect drawn > 0 or frame.commands.bytes() == usual.commands.bytes()
   @shared_frames += Int(sent > 0 and 0 < drawn < left)
   @stall_warnings += Int(is_stalled and not usual.is_falling_behind)
+  @restart_warnings += Int(keeps_restarting and not is_stalled and not usual.is_falling_behind)
 }
 
 fn Game.drain(edit self) {
@@ -311,4 +318,41 @@ test "long games do lower the budget with groups waiting, and are sometimes refu
   }
 
   expect busy_cuts >= 20 and refused_cuts >= 20
+}
+
+// Two random areas seldom cover each other, so this game keeps asking for the same one.
+fn long_game_with_restarts(edit rng: random.Rng, options: Options) -> Game {
+  var game = Game.new(options)
+  area = random_area(edit rng)
+  frames_per_ask = 1 + rng.below(6)
+  for _ in 0..40 {
+    while rng.below(frames_per_ask + 1) == 0 { game.redraw(area) }
+    if rng.below(8) == 0 { game.redraw(random_area(edit rng)) }
+    if rng.below(8) == 0 { _ = game.set_budget(random_budget(edit rng)) }
+    if rng.below(2) == 0 { game.draw(random_block(edit rng, 4)) }
+    game.show_frame()
+  }
+
+  _ = game.set_budget(700)  // A low budget could take 960 frames to drain.
+  game.drain()
+  game
+}
+
+test "the queue agrees with a plain list in a long game that restarts a redraw" (seed: u64) {
+  set_time_limit(120s)
+
+  var rng = random.new(seed)
+  (budget, patience) = (u32(20 + rng.below(200)), u8(1 + rng.below(4)))
+  options = Options { budget, costs: random_costs(edit rng), patience }
+  _ = long_game_with_restarts(edit rng, options)
+}
+
+test "long games do warn of restarts alone" {
+  var rng = random.new(1), restart_warnings = 0
+  for _ in 0..10 {
+    game = long_game_with_restarts(edit rng, Options { budget: 100, patience: 3 })
+    restart_warnings += game.restart_warnings
+  }
+
+  expect restart_warnings >= 20
 }
