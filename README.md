@@ -92,7 +92,7 @@ The demo plays a short scene, and prints its commands and screens:
 
 A write or a group can fail with a `Refusal`. After `:full`, try again once a frame has made room. `:over_budget(cycles)` means that the group will never be accepted with this budget, and `:over_capacity(cells)` with any, so split it.
 
-A redraw can fail with a `RedrawRefusal`. `:over_budget(cycles)` means that even one cell is too much for a pause. One redraw waits at a time, and `:busy` means that the new rectangle doesn't cover every cell that's left of it. If it does, the new redraw replaces it. An empty rectangle is accepted, and does nothing.
+A redraw can fail with a `RedrawRefusal`. `:over_budget(cycles)` means that even one cell is too much for a pause. One redraw waits at a time, and `:busy` means that the new rectangle doesn't cover every cell that's left of it. If it does, the new redraw replaces it, and starts again from its own first cell. So asking before every frame may never draw the rest, and gets a warning. An empty rectangle is accepted, and does nothing.
 
 A change of budget can fail with a `BudgetRefusal`. `:over_budget(cycles)` means that a waiting group, or one cell of a waiting redraw, needs more than the new budget, and gives the lowest budget that would be accepted. **The old budget then stays in force,** so don't shorten the pause yet. Try again after a frame. Groups that have merged count as one, and go on merging up to the budget in force, so a game that keeps writing can be refused after every frame. Calling `set_budget(u32(cycles))` in the meantime stops them from growing. The sure way is to hold your writes back until the change is accepted.
 
@@ -120,7 +120,8 @@ A command may carry on into the next row, or from the map into the palette. To c
 - **What it costs.** A set of cells costs the sum of what its shapes cost alone. That price decides whether a group is accepted, the number in `:over_budget`, whether groups merge, and what a frame sends. One connected shape can still be priced above its cheapest possible commands, and be refused for that. A 7 by 7 block of vertical stripes and a 10-letter label cost 538 cycles if they don't touch, but are refused at 640 if the label carries on from the block's last row.
 - **When a redraw is sent.** It counts as single writes, all made when it's accepted, but takes none of the 120 places. Earlier writes stay in line, and a later accepted write takes its cell out of the redraw. A frame that carries no group over adds the redraw's cells, lowest address first: all if they fit, or else up to a point where one more wouldn't. They're joined and priced with the groups' cells, and together must fit the budget and be at most 120. A cell that both write gets the redraw's tile.
 - **When the budget changes.** Later frames are planned with it, and later writes, groups and redraws are accepted, refused and merged by it. The change itself sends nothing, and what's waiting keeps its place and isn't merged afresh. The counts toward the warning carry on.
-- **When it warns of a redraw.** A frame is *stalled* if it sends none of a waiting redraw, and carries over at least as many writes as the frame before. Stalled frames count until a frame sends some of a redraw, or finds none waiting. Frames warn while that count is at least `patience`, even with a backlog of 0.
+- **When it warns of a stalled redraw.** A frame is *stalled* if it sends none of a waiting redraw, and carries over at least as many writes as the frame before. Stalled frames count until a frame sends some of a redraw, or finds none waiting. Frames warn while that count is at least `patience`, even with a backlog of 0.
+- **When it warns of restarts.** A frame is a *restart* if, since the frame before, an accepted redraw has replaced one that still had cells left. Several replacements before one frame count once, and a refused or empty redraw replaces nothing. Restarts count until a frame leaves no cells of a redraw, which clears the count even if it's a restart itself. Any other frame warns if the count, with that frame included, is at least `patience`. This count is separate from that of stalled frames.
 - **When it warns of writes.** A frame starts the warning if it adds to one of these counts, and that count is then at least `patience`. The warning lasts until the backlog is down to half its peak.
   - *Rises:* frames that carried over more than the one before. Each counts until the backlog is back down to where that rise started.
   - *Full frames:* frames in which a write was refused as `:full`. They count until a frame empties the queue.
@@ -149,11 +150,11 @@ These hold with any budget and costs, after any calls in any order, including ch
 - **Redraws hold nothing up.** With the same budgets, each write is accepted or refused, and leaves the queue, just as it would with no redraw. A frame that sends none of a redraw has the same bytes as it would with no redraw. A redraw only blocks a change of budget that's too low for one cell.
 - **Commands.** They're whole, stay inside video memory, and never cost more than a `horizontal_run` for each cell would. `apply` and `iter` read them as the console does.
 - **Prices.** Two sets of cells that don't touch cost together exactly the sum of what they cost apart. Choosing a layout for each shape never costs more than using any one of the three layouts for them all.
-- **When it must warn.** "How it decides" says what rises, full frames and stalled frames are, and how long each counts. A rise warns once `patience` rises count, and a full frame warns once `patience` full frames count. So a backlog that keeps growing gets a warning, however slowly or unevenly it grows. Every frame warns while `patience` stalled frames count.
-- **When it mustn't warn.** Apart from stalled frames, a warning takes at least `patience` frames that rose or were full, since a frame last left a backlog of 0. If you lend any picture that's needed, a frame is only stalled if your writes have changed the backlog since the frame before. So with a patience of 2 or more, one burst of writes to a drained queue never warns by itself.
+- **When it must warn.** "How it decides" says what rises, full frames, stalled frames and restarts are, and how long each counts. A rise warns once `patience` rises count, and a full frame warns once `patience` full frames count. So a backlog that keeps growing gets a warning, however slowly or unevenly it grows. Every frame warns while `patience` stalled frames count, or `patience` restarts. So if you keep restarting a redraw before it finishes, you're warned, however seldom you restart it. A frame always warns once `patience` times 960 cells have been redrawn, with some still waiting all the while.
+- **When it mustn't warn.** Apart from stalled frames and restarts, a warning takes at least `patience` frames that rose or were full, since a frame last left a backlog of 0. If you lend any picture that's needed, a frame is only stalled if your writes have changed the backlog since the frame before. So with a patience of 2 or more, one burst of writes to a drained queue never warns by itself.
 - **Safety.** No call panics or runs forever, given arguments of the right types. The compiler also checks that a queue never uses the heap.
 
-**While you keep writing or redrawing, only an accepted group has a limit on its wait.** A redraw may never finish, a lower budget may never be accepted, and a group that's refused as `:full` may never find room. The warning doesn't always tell you. It ignores refused budgets, a redraw that's replaced before it finishes, and writes that are refused when the next frame empties the queue.
+**While you keep writing or redrawing, only an accepted group has a limit on its wait.** A redraw may never finish, a lower budget may never be accepted, and a group that's refused as `:full` may never find room. The warning doesn't always tell you. It ignores refused budgets, and writes that are refused when the next frame empties the queue.
 
 The proofs stop at src/console.stet, which says what the console does with a list's bytes and what it charges. They also assume that you run every frame, in order, that nothing else writes to video memory, and that a picture that you lend is the redraw's own, unchanged.
 

@@ -174,6 +174,8 @@ pub type Watcher {
   claim @queue.trend().growth() <= @strained_frames
   claim if @queue.trend().is_warning { @strained_frames >= @queue.options.patience }
   claim @queue.stalled_frames() == min(@stalled_frames, @queue.options.patience)
+  claim @queue.restarted_frames() == min(@restarts, @queue.options.patience)
+  claim @queue.is_restarting() == @was_replaced
 
   // Each restart gives the queue at most one more map to draw.
   claim @cells_redrawn <= palette_start * (@restarts + 1)
@@ -208,7 +210,7 @@ pub fn Watcher.set_budget(edit self, budget: u32) {
 pub fn Watcher.next_frame(edit self, picture: read Picture?) -> Frame {
   // Rule 6. Steady growth always gets a warning, and a burst that's draining strains one frame.
   claim if @growing_frames >= @queue.options.patience { result.is_falling_behind }
-  claim if max(@strained_frames, @stalled_frames) < @queue.options.patience {
+  claim if max(@strained_frames, max(@stalled_frames, @restarts)) < @queue.options.patience {
     not result.is_falling_behind
   }
 

@@ -53,7 +53,7 @@ pub data Frame {
   commands: CommandList,
   cycles: Int,
   backlog: Size,            // The number of writes that were carried over.
-  is_falling_behind: Bool,  // A warning that the backlog keeps growing, or the redraw is stalled.
+  is_falling_behind: Bool,  // The backlog keeps growing, or the redraw is stalled or restarting.
   redraw_left: u32 = 0,     // The number of the redraw's cells that are still waiting.
 }
 
@@ -63,7 +63,9 @@ pub type Queue {
   waiting: Backlog,
   growth: Trend,
   area: Redraw,
-  stalls: u8 = 0,  // The stalled frames that still count, up to the patience.
+  stalls: u8 = 0,              // The stalled frames that still count, up to the patience.
+  restarts: u8 = 0,            // The same, for the frames that were restarts.
+  was_replaced: Bool = false,  // Whether a redraw was replaced unfinished since the last frame.
 }
   // No group or cell of a redraw is ever too large to send, so the queue can't get stuck.
   claim all_fit(@waiting.groups(), @options)
@@ -71,6 +73,8 @@ pub type Queue {
   claim every pub method { @options.costs == old @options.costs }
   claim every pub method { @options.patience == old @options.patience }
   claim every pub method except [set_budget] { @options == old @options }
+  claim every pub method except [next_frame] { @restarts == old @restarts }
+  claim every pub method except [next_frame, redraw] { @was_replaced == old @was_replaced }
 
 // The groups that are waiting, from the front of the line.
 internal spec fn Queue.groups(self) -> [Patch] { @waiting.groups() }
@@ -80,6 +84,11 @@ internal spec fn Queue.trend(self) -> Trend { @growth }
 internal spec fn Queue.waiting_redraw(self) -> Redraw { @area }
 
 internal spec fn Queue.stalled_frames(self) -> Int { @stalls }
+
+internal spec fn Queue.restarted_frames(self) -> Int { @restarts }
+
+// Whether the next frame is a restart.
+internal spec fn Queue.is_restarting(self) -> Bool { @was_replaced }
 
 // Whether two queues differ only in their redraws.
 internal spec fn Queue.has_same_writes(self, other: Queue) -> Bool {
@@ -97,6 +106,7 @@ pub spec fn Queue.pending(self, cell: Address) -> u8? { @pending_with(cell, none
 pub fn Queue.new(options: Options = Options {}) -> Queue {
   claim result.options == options and result.is_drained()
   claim result.trend() == Trend.new() and result.stalls == 0
+  claim result.restarts == 0 and not result.was_replaced
   claim never allocates
 
   Queue { options, waiting: Backlog.new(), growth: Trend.new(), area: Redraw.new() }
@@ -229,10 +239,11 @@ pub fn Queue.redraw(edit self, rectangle: Rectangle, tiles: Tiles) fails RedrawR
   } else {
     @redraw_left() == rectangle.width * rectangle.height
       and @area.tiles == tiles
+      and @was_replaced == (old @was_replaced or (old @area).left > 0)
       and every cell: Address { @area.has(cell) == rectangle.has(cell) }
   }
 
-  claim identical(self, Queue { ..old self, area: @area })
+  claim identical(self, Queue { ..old self, area: @area, was_replaced: @was_replaced })
   claim never allocates
   claim never panics
   claim terminates
@@ -241,6 +252,7 @@ pub fn Queue.redraw(edit self, rectangle: Rectangle, tiles: Tiles) fails RedrawR
   cycles = cycles_for_one_cell(@options.costs)
   if cycles > @options.budget { fail :over_budget(cycles) }
   if not @area.is_inside(rectangle) { fail :busy }
+  if @area.left > 0 { @was_replaced = true }
   @area = Redraw.of(rectangle, tiles)
 }
 
@@ -360,9 +372,18 @@ pub fn Queue.next_frame(edit self, picture: read Picture? = none) -> Frame {
         + Int(result.backlog >= (old self).trend().rises.level and old @stalls < @options.patience)
     }
 
+  claim not @was_replaced
+  claim @restarts
+    == if result.redraw_left == 0 {
+      0
+    } else {
+      old @restarts + Int(old @was_replaced and old @restarts < @options.patience)
+    }
+
   claim if @is_drained() { not result.is_falling_behind }
   claim @trend().follows((old self).trend(), result.backlog, @options.patience)
-  claim result.is_falling_behind == (@trend().is_warning or @stalls >= @options.patience)
+  claim result.is_falling_behind
+    == (@trend().is_warning or @stalls >= @options.patience or @restarts >= @options.patience)
   claim never allocates
   claim never panics
   claim terminates
@@ -388,12 +409,20 @@ pub fn Queue.next_frame(edit self, picture: read Picture? = none) -> Frame {
     @stalls += 1
   }
 
+  // Sending some of a redraw doesn't clear this count, since a restart sends those cells again.
+  if @area.left == 0 {
+    @restarts = 0
+  } else if @was_replaced and @restarts < @options.patience {
+    @restarts += 1
+  }
+
+  @was_replaced = false
   @growth.record_frame(u8(@waiting.size), @options.patience)
   Frame {
     commands: plan.commands,
     cycles: plan.cycles,
     backlog: @waiting.size,
-    is_falling_behind: @growth.is_warning or @stalls >= @options.patience,
+    is_falling_behind: @growth.is_warning or max(@stalls, @restarts) >= @options.patience,
     redraw_left: u32(@area.left),
   }
 }

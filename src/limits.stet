@@ -11,7 +11,7 @@ import ./trend { Patience }
 pub data Options {
   budget: u32 = 600,  // The cycles in one pause.
   costs: Costs = Costs {},
-  patience: Patience = 4,  // How often the backlog has to grow, or a redraw stall, for a warning.
+  patience: Patience = 4,  // The rises, stalls or restarts that it takes to get a warning.
 }
 
 pub type Refusal =
