@@ -1,7 +1,8 @@
 // Shapes that don't touch are priced one by one, wherever the queue needs a price.
 
-import vblank { Options, Queue, Write }
-import ../src/drawing { across, describe }
+import vblank { Cost, Costs, Options, Queue, Write }
+import ../src/drawing { across, describe, down }
+import ./games { cycles_alone }
 
 fn stripes(left: Int, top: Int, side: Size) -> List<Write> {
   List.filled_by(side * side, i => Write.tile(left + i % side, top + i / side, u8(left + i % side)))
@@ -89,4 +90,56 @@ test "shapes that meet only at a corner don't touch" {
 
 test "a gate and a label that touch are priced as one shape" {
   expect cycles_to_send(gate() + label(9, 8)) fails :over_budget(640)
+}
+
+// Its corners are tile 1, the rest of its top and bottom tile 2, and the rest of its sides tile 3.
+fn window(left: Int, top: Int, width: Int, height: Int) -> List<Write> {
+  var writes = List<Write>()
+  for y in 0..height {
+    for x in 0..width {
+      (is_side, is_end) = (x == 0 or x == width - 1, y == 0 or y == height - 1)
+      if not is_side and not is_end { continue }
+      tile = if is_side and is_end { 1 } else if is_end { 2 } else { 3 }
+      writes.push(Write.tile(left + x, top + y, u8(tile)))
+    }
+  }
+
+  writes
+}
+
+test "a window's border is accepted if its four fills and four corners fit" {
+  var queue = Queue.new(), short = Queue.new(Options { budget: 599 })
+  queue.write_group(window(2, 2, 23, 24))
+  expect queue.backlog() == 90
+  expect queue.next_frame().cycles == 600 and queue.is_drained()
+  expect short.write_group(window(2, 2, 23, 24)) fails :over_budget(600)
+}
+
+test "a narrow border's corners cost what one cell needs" {
+  expect cycles_to_send(window(2, 0, 3, 30)) == 484
+}
+
+test "no size of border costs more than four fills and four corners" {
+  for width in 3..=32 {
+    for height in 3..=30 {
+      fills = 2 * (30 + 4 * (width - 2)) + 2 * (34 + 4 * (height - 2))
+      expect cycles_alone(window(0, 0, width, height), Costs {}) <= fills + 4 * 32
+    }
+  }
+}
+
+test "the cap of a pipe is sent as a horizontal run" {
+  var queue = Queue.new()
+  queue.write_group(down(5, 0, "o" + "|".repeat(20)))
+  frame = queue.next_frame()
+  expect describe(frame.commands) == "horizontal_run 5,0 o; vertical_fill 5,1 20*|"
+  expect frame.cycles == 146
+}
+
+test "the end of a bar is sent as a vertical run, if that's the cheapest for one cell" {
+  var queue = Queue.new(Options { costs: Costs { vertical_run: Cost { setup: 10, per_cell: 8 } } })
+  queue.write_group(across(0, 0, "o" + "-".repeat(20)))
+  frame = queue.next_frame()
+  expect describe(frame.commands) == "vertical_run 0,0 o; horizontal_fill 1,0 20*-"
+  expect frame.cycles == 128
 }
