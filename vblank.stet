@@ -10,7 +10,7 @@ must be proved
 import ./src/backlog { Backlog }
 import ./src/bursts
 import ./src/commands
-import ./src/console { cycles_to_run, value_written }
+import ./src/console { cycles_to_run, lone_cells_are_cheapest, value_written }
 import ./src/limits { cycles_for_one_cell, fits, says_why, why_too_large }
 import ./src/line { all_fit, cell_count, combined, final_value, joined }
 import ./src/patch { Patch }
@@ -310,6 +310,7 @@ pub fn Queue.next_frame(edit self, picture: read Picture? = none) -> Frame {
 
   claim result.cycles == cycles_to_run(result.commands.bytes(), @options.costs)
   claim result.cycles <= @options.budget
+  claim lone_cells_are_cheapest(result.commands.bytes(), @options.costs)
 
   // It takes whole groups from the front, and always at least one.
   claim earlier == @sent_from(earlier) + @groups()

@@ -6,7 +6,7 @@ part proofs/apart, proofs/bursts, proofs/layouts, proofs/shares
 
 import ./bitmap { Bitmap, Position, Walk, bitmap_size, count, holds, transposed }
 import ./commands { CommandList, Cost, Costs, Kind, capacity }
-import ./console { cycles_to_run, is_in_burst, price, value_written }
+import ./console { cycles_to_run, is_in_burst, lone_cells_are_cheapest, price, value_written }
 import ./patch { Patch }
 import ./shapes { Shapes, find_shapes, is_uniform, touch }
 import ./video { Address, Memory, columns, memory_size }
@@ -63,7 +63,8 @@ pub fn encode(patch: Patch, costs: Costs) -> CommandList {
     cycles_to_run(result.bytes(), costs) <= strategy.layout(patch).cycles(patch.values, costs)
   }
 
-  // One cell gets the cheapest kind of command.
+  // One cell gets the cheapest kind of command, in any layout.
+  claim lone_cells_are_cheapest(result.bytes(), costs)
   claim if patch.size == 1 {
     cycles_to_run(result.bytes(), costs)
       == min(Axis.horizontal.one_cell(costs), Axis.vertical.one_cell(costs))

@@ -62,11 +62,24 @@ test "the table of costs decides the axis" {
     == "vertical_run 0,0 ac; vertical_run 1,0 bd"
 }
 
-// The plain version tries each length of run and fill from each address.
-fn plain_least_cycles(cells: Map<Int, u8>, stride: Int, run: Cost, fill: Cost) -> Int {
+fn every_kind(costs: Costs) -> List<Cost> {
+  [costs.horizontal_run, costs.horizontal_fill, costs.vertical_run, costs.vertical_fill]
+}
+
+// The plain version tries each length of run and fill from each address, and each of `lone` for
+// that cell by itself.
+fn plain_least_cycles(
+  cells: Map<Int, u8>,
+  stride: Int,
+  run: Cost,
+  fill: Cost,
+  lone: [Cost],
+) -> Int {
   var least_from = Map<Int, Int>(), total = 0
   for start in reverse cells.keys().sorted() {
-    var options = List<Int>(), count = 0, is_solid = true
+    after_one = least_from.get(start + stride) else 0
+    var options = lone.map(cost => after_one + cost.setup + cost.per_cell)
+    var count = 0, is_solid = true
     while cells.get(start + count * stride) is some(value) {
       count += 1
       is_solid = is_solid and cells.get(start) == value
@@ -81,6 +94,14 @@ fn plain_least_cycles(cells: Map<Int, u8>, stride: Int, run: Cost, fill: Cost) -
   }
 
   total
+}
+
+fn plain_by_rows(cells: Cells, costs: Costs, lone: [Cost]) -> Int {
+  plain_least_cycles(cells, 1, costs.horizontal_run, costs.horizontal_fill, lone)
+}
+
+fn plain_by_columns(cells: Cells, costs: Costs, lone: [Cost]) -> Int {
+  plain_least_cycles(cells, 32, costs.vertical_run, costs.vertical_fill, lone)
 }
 
 test "commands are exact, and cost no more than the best on either axis" (
@@ -100,8 +121,8 @@ test "commands are exact, and cost no more than the best on either axis" (
   expect played.writes.size == cells.size and patch.size == cells.size
   expect Map.of(played.writes, write => (Int(write.address), write.value)) == cells
   expect list.cycles(costs) == played.cycles
-  expect played.cycles <= plain_least_cycles(cells, 1, costs.horizontal_run, costs.horizontal_fill)
-  expect played.cycles <= plain_least_cycles(cells, 32, costs.vertical_run, costs.vertical_fill)
+  expect played.cycles <= plain_by_rows(cells, costs, every_kind(costs))
+  expect played.cycles <= plain_by_columns(cells, costs, every_kind(costs))
 }
 
 type Cells = Map<Int, u8>
@@ -139,18 +160,15 @@ fn plain_line_length(cells: Cells, address: Int, stride: Int) -> Int {
 }
 
 // The least of all rows, all columns, and each cell along its longer line.
-fn plain_cycles_as_one(cells: Cells, costs: Costs) -> Int {
+fn plain_cycles_as_one(cells: Cells, costs: Costs, lone: [Cost]) -> Int {
   var wide = Cells(), tall = Cells()
   for address, value in cells {
     is_tall = plain_line_length(cells, address, 32) > plain_line_length(cells, address, 1)
     if is_tall { tall[address] = value } else { wide[address] = value }
   }
 
-  by_rows = plain_least_cycles(cells, 1, costs.horizontal_run, costs.horizontal_fill)
-  by_columns = plain_least_cycles(cells, 32, costs.vertical_run, costs.vertical_fill)
-  by_both = plain_least_cycles(wide, 1, costs.horizontal_run, costs.horizontal_fill)
-    + plain_least_cycles(tall, 32, costs.vertical_run, costs.vertical_fill)
-  min(min(by_rows, by_columns), by_both)
+  by_both = plain_by_rows(wide, costs, lone) + plain_by_columns(tall, costs, lone)
+  min(min(plain_by_rows(cells, costs, lone), plain_by_columns(cells, costs, lone)), by_both)
 }
 
 fn cycles_of(cells: Cells, costs: Costs) -> Int {
@@ -161,11 +179,15 @@ fn cycles_of(cells: Cells, costs: Costs) -> Int {
 fn expect_priced_by_shape(cells: Cells, costs: Costs) {
   shapes = plain_shapes(cells)
   for shape in shapes {
-    expect cycles_of(shape, costs) == plain_cycles_as_one(shape, costs)
+    cycles = cycles_of(shape, costs)
+    expect cycles == plain_cycles_as_one(shape, costs, every_kind(costs))
+
+    // The choice of kinds for a lone cell never makes a shape dearer.
+    expect cycles <= plain_cycles_as_one(shape, costs, lone: [])
   }
 
   expect cycles_of(cells, costs) == shapes.sum(shape => cycles_of(shape, costs))
-  expect cycles_of(cells, costs) <= plain_cycles_as_one(cells, costs)
+  expect cycles_of(cells, costs) <= plain_cycles_as_one(cells, costs, every_kind(costs))
 }
 
 test "blocks anywhere in memory cost the sum of their shapes" (

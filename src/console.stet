@@ -38,6 +38,15 @@ pub spec fn is_well_formed(bytes: [u8]) -> Bool {
 
 pub spec fn price(cost: Cost, count: Int) -> Int { cost.setup + cost.per_cell * count }
 
+spec fn Header.cost(self, costs: Costs) -> Cost {
+  match @code {
+    0 => costs.horizontal_run
+    1 => costs.horizontal_fill
+    2 => costs.vertical_run
+    else => costs.vertical_fill
+  }
+}
+
 // What the console charges for the bytes.
 pub spec fn cycles_to_run(bytes: [u8], costs: Costs) -> Int {
   decreases bytes.size
@@ -45,14 +54,26 @@ pub spec fn cycles_to_run(bytes: [u8], costs: Costs) -> Int {
   if bytes.size < 3 { return 0 }
 
   first = header(bytes)
-  cost = match first.code {
-    0 => costs.horizontal_run
-    1 => costs.horizontal_fill
-    2 => costs.vertical_run
-    else => costs.vertical_fill
-  }
+  price(first.cost(costs), first.count) + cycles_to_run(bytes[min(first.size, bytes.size)..], costs)
+}
 
-  price(cost, first.count) + cycles_to_run(bytes[min(first.size, bytes.size)..], costs)
+// The least that any kind of command charges for one cell.
+pub spec fn least_for_one_cell(costs: Costs) -> Int {
+  min(
+    min(price(costs.horizontal_run, 1), price(costs.horizontal_fill, 1)),
+    min(price(costs.vertical_run, 1), price(costs.vertical_fill, 1)),
+  )
+}
+
+// Whether each command that writes just one cell is of a kind that charges the least for it.
+pub spec fn lone_cells_are_cheapest(bytes: [u8], costs: Costs) -> Bool {
+  decreases bytes.size
+
+  if bytes.size < 3 { return true }
+
+  first = header(bytes)
+  (first.count != 1 or price(first.cost(costs), 1) == least_for_one_cell(costs))
+    and lone_cells_are_cheapest(bytes[min(first.size, bytes.size)..], costs)
 }
 
 // Whether a cell is one of `count` that start at `address`, with a stride of 1 or 32.
