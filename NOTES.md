@@ -16,6 +16,7 @@
 10. A redraw never holds up my other writes. Each is accepted or refused, and leaves the queue, just when it would with the same budgets and no redraw.
 11. A redraw never gets stuck. A frame that starts with no writes waiting sends at least one of its cells, so long as I lend any picture that it needs. A frame that isn't lent the picture sends my other writes and none of that redraw, and can be stalled.
 12. Changing the budget changes nothing else. It sends nothing, and what's waiting keeps its place in line and isn't merged afresh. The costs, the patience, the redraw and the counts toward the warning all carry on.
+13. No command for one cell costs more than the cheapest kind would, in any layout and with any table of costs.
 
 ## Other rules
 - The console has a map of 32 by 30 tiles and then 32 palette colors, at a byte each, and the pictures of the tiles are in ROM. Its budget and costs are those in README.md, unless a game gives its own.
@@ -25,6 +26,7 @@
 - The warning goes only by the queue's own backlog, refused writes, stalled frames and restarts, and doesn't guess at writes that the game holds back. So a large area that's fed in by hand and retried after each `:full` can warn, and refusals never warn if every frame empties the queue.
 - A patience of 1 is allowed. It warns as soon as a frame carries anything over, even from a single burst, is stalled, or is a restart that leaves cells of the redraw.
 - A group is "too large ever to fit" if it has more cells than the queue holds, or the commands chosen for it alone are over the budget.
+- If several kinds of command are the cheapest for one cell, it may get any of them.
 - An empty group is accepted, and does nothing.
 - A cell that a group writes twice counts once, with its last value.
 - A group that's refused as `:full` keeps no place in line, so later writes can take the room that it's waiting for.

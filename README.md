@@ -116,7 +116,7 @@ A command may carry on into the next row, or from the map into the palette. To c
 - **What's sent.** A frame has everything, if that fits. Otherwise it has groups from the front of the queue, up to a point where one more wouldn't fit.
 - **What's dropped.** A new group merges with the last waiting group that it shares a cell with, and takes its place in line, so it can appear before writes that were made in between. It goes on toward the front in the same way, until a merge would be too large. Then both are kept whole, and so is every group further ahead, even one that's wholly superseded. A frame never writes a cell twice.
 - **How long a write waits.** At most one frame for each group that's waiting once it's accepted, counting its own. That's never more than `backlog()` frames, or 120. It's usually far fewer, but don't count on that: a later group can merge with one that's ahead, and so take up a pause that the write would have shared.
-- **How it's joined.** Two cells touch if their addresses differ by 1 or by 32. So the end of a row touches the start of the next, and the map touches the palette, but cells that meet only at a corner don't touch. A *shape* is all the cells that are linked by touching. For each shape, the queue tries all rows, all columns, and each cell along its longer line. It finds the best split of each into runs and fills, and takes the cheapest.
+- **How it's joined.** Two cells touch if their addresses differ by 1 or by 32. So the end of a row touches the start of the next, and the map touches the palette, but cells that meet only at a corner don't touch. A *shape* is all the cells that are linked by touching. For each shape, the queue tries all rows, all columns, and each cell along its longer line. In any of them, a command that writes just one cell is of the cheapest kind for one cell, on either axis. At that price, it finds the best split of each into runs and fills, and takes the cheapest.
 - **What it costs.** A set of cells costs the sum of what its shapes cost alone. That price decides whether a group is accepted, the number in `:over_budget`, whether groups merge, and what a frame sends. One connected shape can still be priced above its cheapest possible commands, and be refused for that. A 7 by 7 block of vertical stripes and a 10-letter label cost 538 cycles if they don't touch, but are refused at 640 if the label carries on from the block's last row.
 - **When a redraw is sent.** It counts as single writes, all made when it's accepted, but takes none of the 120 places. Earlier writes stay in line, and a later accepted write takes its cell out of the redraw. A frame that carries no group over adds the redraw's cells, lowest address first: all if they fit, or else up to a point where one more wouldn't. They're joined and priced with the groups' cells, and together must fit the budget and be at most 120. A cell that both write gets the redraw's tile.
 - **When the budget changes.** Later frames are planned with it, and later writes, groups and redraws are accepted, refused and merged by it. The change itself sends nothing, and what's waiting keeps its place and isn't merged afresh. The counts toward the warning carry on.
@@ -148,7 +148,7 @@ These hold with any budget and costs, after any calls in any order, including ch
 - **Refusals.** A write or a group is refused if it has over 120 cells, if the commands chosen for it are over the budget, or if there's no room for it after merging. Otherwise it's accepted. A refusal gives the right reason and number, and leaves the waiting writes as they were. `:full` never happens while the backlog and the group's cells add up to 120 or less.
 - **Redraws.** A redraw is accepted or refused as "Using it" describes, with the right reason and number. A refused or empty one changes nothing. An accepted write or group takes just its own cells out of a redraw, and a refused one takes none. A frame that starts with no writes waiting sends at least one of the redraw's cells, unless it needs a picture that isn't lent. Then it sends none.
 - **Redraws hold nothing up.** With the same budgets, each write is accepted or refused, and leaves the queue, just as it would with no redraw. A frame that sends none of a redraw has the same bytes as it would with no redraw. A redraw only blocks a change of budget that's too low for one cell.
-- **Commands.** They're whole, stay inside video memory, and never cost more than a `horizontal_run` for each cell would. `apply` and `iter` read them as the console does.
+- **Commands.** They're whole, stay inside video memory, and never cost more than a `horizontal_run` for each cell would. One that writes a single cell costs just what the cheapest kind would. `apply` and `iter` read them as the console does.
 - **Prices.** Two sets of cells that don't touch cost together exactly the sum of what they cost apart. Choosing a layout for each shape never costs more than using any one of the three layouts for them all.
 - **When it must warn.** "How it decides" says what rises, full frames, stalled frames and restarts are, and how long each counts. A rise warns once `patience` rises count, and a full frame warns once `patience` full frames count. So a backlog that keeps growing gets a warning, however slowly or unevenly it grows. Every frame warns while `patience` stalled frames count, or `patience` restarts. So if you keep restarting a redraw before it finishes, you're warned, however seldom you restart it. A frame always warns once `patience` times 960 cells have been redrawn, with some still waiting all the while.
 - **When it mustn't warn.** Apart from stalled frames and restarts, a warning takes at least `patience` frames that rose or were full, since a frame last left a backlog of 0. If you lend any picture that's needed, a frame is only stalled if your writes have changed the backlog since the frame before. So with a patience of 2 or more, one burst of writes to a drained queue never warns by itself.

@@ -6,7 +6,9 @@ part proofs/apart, proofs/bursts, proofs/layouts, proofs/shares
 
 import ./bitmap { Bitmap, Position, Walk, bitmap_size, count, holds, transposed }
 import ./commands { CommandList, Cost, Costs, Kind, capacity }
-import ./console { cycles_to_run, is_in_burst, lone_cells_are_cheapest, price, value_written }
+import ./console {
+  cycles_to_run, is_in_burst, least_for_one_cell, lone_cells_are_cheapest, price, value_written,
+}
 import ./patch { Patch }
 import ./shapes { Shapes, find_shapes, is_uniform, touch }
 import ./video { Address, Memory, columns, memory_size }
@@ -20,10 +22,6 @@ table Axis   | step: Int | run: Kind       | fill: Kind {
 // Turns a position in this axis's bitmap into an address, and also the other way around.
 fn Axis.convert(self, position: Position) -> Position {
   if self is :horizontal { position } else { transposed(position) }
-}
-
-spec fn Axis.one_cell(self, costs: Costs) -> Int {
-  min(price(costs.of_kind(@run), 1), price(costs.of_kind(@fill), 1))
 }
 
 // A choice of axis for each cell. The horizontal ones are by row, and the vertical ones by column.
@@ -66,8 +64,7 @@ pub fn encode(patch: Patch, costs: Costs) -> CommandList {
   // One cell gets the cheapest kind of command, in any layout.
   claim lone_cells_are_cheapest(result.bytes(), costs)
   claim if patch.size == 1 {
-    cycles_to_run(result.bytes(), costs)
-      == min(Axis.horizontal.one_cell(costs), Axis.vertical.one_cell(costs))
+    cycles_to_run(result.bytes(), costs) == least_for_one_cell(costs)
   }
 
   claim cycles_to_run(result.bytes(), costs)
@@ -232,6 +229,12 @@ fn add_bursts(edit list: CommandList, plan: Split, values: Memory) {
     cycles_to_run(list.bytes(), costs) == cycles_to_run(before, costs) + total_price(stack, costs)
   }
 
+  claim every costs: Costs {
+    if lone_cells_are_cheapest(before, costs) and plan.has_cheapest_lone_cells(costs) {
+      lone_cells_are_cheapest(list.bytes(), costs)
+    }
+  }
+
   claim every cell: Address {
     value_written(list.bytes(), cell)
       == if covers(stack, cell) { values[cell] } else { value_written(before, cell) }
@@ -244,6 +247,12 @@ fn add_bursts(edit list: CommandList, plan: Split, values: Memory) {
     invariant every costs: Costs {
       cycles_to_run(list.bytes(), costs) + total_price(plan.bursts[..left], costs)
         == cycles_to_run(before, costs) + total_price(stack, costs)
+    }
+
+    invariant every costs: Costs {
+      if lone_cells_are_cheapest(before, costs) and plan.has_cheapest_lone_cells(costs) {
+        lone_cells_are_cheapest(list.bytes(), costs)
+      }
     }
 
     invariant every cell: Address {
@@ -262,8 +271,8 @@ fn add_bursts(edit list: CommandList, plan: Split, values: Memory) {
   }
 }
 
-// Finds the cheapest way to split cells into runs and fills along one axis. It works back from the
-// last cell.
+// Finds the cheapest way to split cells into runs and fills along one axis, where a cell that goes
+// by itself may take a command of either axis. It works back from the last cell.
 inline fn split(axis: Axis, cells: Bitmap, values: Memory, costs: Costs) -> Split {
   proved require can_split(axis, cells)
   claim result.size == count(cells) and is_sound(result.bursts[..result.size], values)
@@ -274,13 +283,16 @@ inline fn split(axis: Axis, cells: Bitmap, values: Memory, costs: Costs) -> Spli
   claim result.cycles == total_price(result.bursts[..result.size], costs)
   claim 0 <= result.cycles <= result.size << 17
   claim result.cycles <= result.size * price(costs.of_kind(axis.run), 1)
-  claim if result.size == 1 { result.cycles == axis.one_cell(costs) }
+  claim if result.size == 1 { result.cycles == least_for_one_cell(costs) }
+  claim result.has_cheapest_lone_cells(costs)
   claim result.is_shared_out(axis, cells, values, costs, 0)
   claim never panics
   claim terminates
 
   run_cost = costs.of_kind(axis.run)
   fill_cost = costs.of_kind(axis.fill)
+  lone_kind = costs.cheapest_for_one_cell()
+  lone_cycles = costs.for_one_cell(lone_kind)
   var plan = Split {}, run = Opening {}, fill = Opening {}, following = -1
   var walk = Walk.new(cells)
   spec var start = bitmap_size
@@ -299,6 +311,8 @@ inline fn split(axis: Axis, cells: Bitmap, values: Memory, costs: Costs) -> Spli
     invariant 0 <= plan.cycles <= plan.size << 17 and 0 <= run.cycles and 0 <= fill.cycles
     invariant 0 <= run.count <= plan.size and 0 <= fill.count <= plan.size
     invariant plan.cycles <= plan.size * price(run_cost, 1)
+    invariant if plan.size == 1 { plan.cycles == lone_cycles }
+    invariant plan.has_cheapest_lone_cells(costs)
     invariant start == walk.end and plan.is_shared_out(axis, cells, values, costs, start)
     invariant are_margins(
       run.cycles - plan.cycles,
@@ -320,24 +334,28 @@ inline fn split(axis: Axis, cells: Bitmap, values: Memory, costs: Costs) -> Spli
     spec (old_run, old_fill) = (run, fill)
     run = run.with_cell_before(run_cost, is_adjacent, plan.cycles)
     fill = fill.with_cell_before(fill_cost, is_same, plan.cycles)
+    lone = Opening { cycles: plan.cycles + lone_cycles, count: 1 }
 
     proof neighbor_was_last(axis, cells, position, start, following)
     proof gap_visits_nothing(axis, cells, position + 1, start)
     prove extra(axis, cells, values, costs, address)
-      == Extra { run: run.cycles - plan.cycles, fill: fill.cycles - plan.cycles }
-    plan.shares[plan.size] = u32(min(run.cycles, fill.cycles) - plan.cycles)
-    plan.cycles = min(run.cycles, fill.cycles)
-    (kind, length) = if fill.cycles == plan.cycles {
-      (axis.fill, fill.count)
+      == Extra { run: run.cycles - plan.cycles, fill: fill.cycles - plan.cycles, lone: lone_cycles }
+    (kind, best) = if lone.cycles < min(run.cycles, fill.cycles) {
+      (lone_kind, lone)
+    } else if fill.cycles <= run.cycles {
+      (axis.fill, fill)
     } else {
-      (axis.run, run.count)
+      (axis.run, run)
     }
 
-    burst = Burst { kind, address: u16(address), count: u8(length) }
+    plan.shares[plan.size] = u32(best.cycles - plan.cycles)
+    plan.cycles = best.cycles
+    burst = Burst { kind, address: u16(address), count: u8(best.count) }
     proof {
       opening_grows(old_run, run, axis.run, is_adjacent, address, following, later, values, costs)
       opening_grows(old_fill, fill, axis.fill, is_same, address, following, later, values, costs)
-      burst_is_pushed(if kind.is_fill { fill } else { run }, burst, later, values, costs)
+      lone_cell_extends(lone, lone_kind, address, later, values, costs)
+      burst_is_pushed(best, burst, later, values, costs)
     }
 
     plan.bursts[plan.size] = burst

@@ -5,7 +5,10 @@
 
 must not panic
 
-import ./console { cycles_to_run, is_in_burst, lists_join, price, is_well_formed, value_written }
+import ./console {
+  cycles_to_run, is_in_burst, is_well_formed, least_for_one_cell, lists_join,
+  lone_cells_are_cheapest, price, value_written,
+}
 import ./video { Address, Memory, columns, memory_size }
 
 // The most cells that a queue holds, and so the most that a list has to write. That's four whole
@@ -44,6 +47,22 @@ pub fn Costs.of_kind(self, kind: Kind) -> Cost {
   }
 }
 
+pub fn Costs.for_one_cell(self, kind: Kind) -> Int {
+  cost = @of_kind(kind)
+  Int(cost.setup) + cost.per_cell
+}
+
+// Every kind of command can write a single cell, whichever way the cells around it go.
+pub fn Costs.cheapest_for_one_cell(self) -> Kind {
+  claim @for_one_cell(result) == least_for_one_cell(self)
+
+  @cheaper(@cheaper(:horizontal_fill, :horizontal_run), @cheaper(:vertical_fill, :vertical_run))
+}
+
+fn Costs.cheaper(self, a: Kind, b: Kind) -> Kind {
+  if @for_one_cell(a) <= @for_one_cell(b) { a } else { b }
+}
+
 // Writes `count` cells, starting at `address` and moving by the kind's stride.
 pub data Command { kind: Kind, address: Address, count: u8, values: [u8] }
 
@@ -80,6 +99,12 @@ internal fn CommandList.add(edit self, kind: Kind, address: Address, count: u8, 
   claim every costs: Costs {
     cycles_to_run(@bytes(), costs)
       == cycles_to_run(before, costs) + price(costs.of_kind(kind), count)
+  }
+
+  claim every costs: Costs {
+    lone_cells_are_cheapest(@bytes(), costs)
+      == (lone_cells_are_cheapest(before, costs)
+        and (count != 1 or price(costs.of_kind(kind), 1) == least_for_one_cell(costs)))
   }
 
   claim every cell: Address {

@@ -108,6 +108,11 @@ pub proof fn lists_join(first: [u8], second: [u8]) {
       == cycles_to_run(first, costs) + cycles_to_run(second, costs)
   }
 
+  claim every costs: Costs {
+    lone_cells_are_cheapest(first + second, costs)
+      == (lone_cells_are_cheapest(first, costs) and lone_cells_are_cheapest(second, costs))
+  }
+
   claim every cell: Address {
     value_written(first + second, cell)
       == (value_written(second, cell) else value_written(first, cell))

@@ -3,7 +3,7 @@
 must not panic
 
 import ./bursts
-import ./commands { Cost, Costs, capacity }
+import ./commands { Costs, capacity }
 import ./console { cycles_to_run }
 import ./patch { Patch }
 import ./trend { Patience }
@@ -71,13 +71,8 @@ pub fn cycles_for_one_cell(costs: Costs) -> Int {
     if group.size == 1 { result == cycles_alone(group, costs) }
   }
 
-  min(
-    min(with_one_cell(costs.horizontal_run), with_one_cell(costs.horizontal_fill)),
-    min(with_one_cell(costs.vertical_run), with_one_cell(costs.vertical_fill)),
-  )
+  costs.for_one_cell(costs.cheapest_for_one_cell())
 }
-
-fn with_one_cell(cost: Cost) -> Int { Int(cost.setup) + cost.per_cell }
 
 // Whether a group could be sent if it had a queue and a pause to itself.
 pub spec fn fits(group: Patch, options: Options) -> Bool {

@@ -62,6 +62,13 @@ spec fn total_price(stack: [Burst], costs: Costs) -> Int {
   price(costs.of_kind(top.kind), top.count) + total_price(below(stack, top.count), costs)
 }
 
+// Whether each burst of one cell, taken or skipped, is of a kind that charges the least for it.
+spec fn Split.has_cheapest_lone_cells(self, costs: Costs) -> Bool {
+  every at in 0..@size {
+    @bursts[at].count != 1 or price(costs.of_kind(@bursts[at].kind), 1) == least_for_one_cell(costs)
+  }
+}
+
 // Whether the opening's burst is sound, and its cycles are those of that burst and then `rest`.
 spec fn Opening.leads(
   self,
@@ -142,6 +149,19 @@ proof fn opening_grows(
       and after.cycles == before.cycles + cost.per_cell)
 
   claim after.extends(kind, address, stack, values, costs)
+}
+
+proof fn lone_cell_extends(
+  lone: Opening,
+  kind: Kind,
+  address: Int,
+  stack: [Burst],
+  values: Memory,
+  costs: Costs,
+) {
+  require 0 <= address < memory_size, is_sound(stack, values)
+  require lone.count == 1, lone.cycles == total_price(stack, costs) + price(costs.of_kind(kind), 1)
+  claim lone.extends(kind, address, stack, values, costs)
 }
 
 proof fn burst_is_pushed(

@@ -8,28 +8,33 @@ spec fn Axis.has(self, cells: Bitmap, address: Int) -> Bool {
   0 <= address < memory_size and holds(cells, @convert(address))
 }
 
-// What a cell adds to the best split of the cells after it, if it opens a run or a fill.
-spec data Extra { run: Int, fill: Int }
+// What a cell adds to the best split of the cells after it, if it opens a run or a fill, or goes by
+// itself.
+spec data Extra { run: Int, fill: Int, lone: Int }
 
-spec fn Extra.least(self) -> Int { min(@run, @fill) }
+spec fn Extra.least(self) -> Int { min(min(@run, @fill), @lone) }
 
 spec fn extra(axis: Axis, cells: Bitmap, values: Memory, costs: Costs, cell: Int) -> Extra {
   opaque
 
   decreases memory_size - cell
-  claim 0 <= result.run < 1 << 17 and 0 <= result.fill < 1 << 17
+  claim 0 <= result.run < 1 << 17 and 0 <= result.fill < 1 << 17 and 0 <= result.lone
   claim axis.has(cells, cell) or result.least() == 0
 
-  if not axis.has(cells, cell) { return Extra { run: 0, fill: 0 } }
+  if not axis.has(cells, cell) { return Extra { run: 0, fill: 0, lone: 0 } }
 
   (run, fill, next) = (costs.of_kind(axis.run), costs.of_kind(axis.fill), cell + axis.step)
-  if not axis.has(cells, next) { return Extra { run: price(run, 1), fill: price(fill, 1) } }
+  lone = least_for_one_cell(costs)
+  if not axis.has(cells, next) {
+    return Extra { run: price(run, 1), fill: price(fill, 1), lone }
+  }
 
   later = extra(axis, cells, values, costs, next)
   to_join_fill = if values[cell] == values[next] { later.fill - later.least() } else { fill.setup }
   Extra {
     run: run.per_cell + min(run.setup, later.run - later.least()),
     fill: fill.per_cell + min(fill.setup, to_join_fill),
+    lone,
   }
 }
 
