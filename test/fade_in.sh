@@ -1,6 +1,6 @@
 #!/bin/sh
-# Games copy README.md's example, so this takes its condition for fading in, and tries that in a
-# program of its own.
+# Games copy README.md's example, so this takes its condition for fading in, and proves in a
+# program of its own that it's safe with any queue.
 set -eu
 
 condition=$(sed -n 's/^ *if \(.*\) { Console.print("fade in .*/\1/p' README.md)
@@ -9,11 +9,19 @@ if [ -z "$condition" ]; then echo "README.md's example doesn't fade in"; exit 1;
 mkdir -p tmp
 trap 'rm -f tmp/fade_in.stet' EXIT
 cat >tmp/fade_in.stet <<END
-import vblank { Memory, Queue, Write, memory_size, whole_map }
+import vblank { Address, Memory, Picture, Queue, Write, memory_size, whole_map }
 
 // Runs a frame, and says whether to fade in.
-pub fn pause(edit queue: Queue, edit memory: Memory) -> Bool {
-  frame = queue.next_frame()
+pub fn pause(edit queue: Queue, edit memory: Memory, level: read Picture? = none) -> Bool {
+  // The player is never shown a cell that an accepted write or redraw has yet to reach.
+  claim if result {
+    every cell: Address, picture: Picture? { queue.pending_with(cell, picture) is none }
+  }
+
+  // Nor is the player left in the dark once it has all been sent.
+  claim if queue.is_drained() { result }
+
+  frame = queue.next_frame(level)
   frame.commands.apply(edit memory)
   $condition
 }
@@ -37,4 +45,5 @@ test "a game doesn't fade in while later writes leave the old level showing" {
 }
 END
 
-stet test tmp/fade_in.stet
+stet prove tmp/fade_in.stet pause
+stet test tmp/fade_in.stet --only fade
