@@ -46,10 +46,12 @@ fn main() {
 
     frame = queue.next_frame(level)
     frame.commands.apply(edit memory)
-    if frame.redraw_left == 0 { Console.print("fade in at {digits}") }  // fade in at 09
+    if queue.is_drained() { Console.print("fade in at {digits}") }  // fade in at 09
   }
 }
 ```
+
+**Fade in once the queue is drained,** and that frame's commands have run. A `redraw_left` of 0 isn't enough, since the writes that took cells out of the redraw may still be waiting, and those cells then show the old level. If your own writes keep the queue from draining, hold them back until it has.
 
 The budget can change at any time, with writes or a redraw waiting. Raising it always works. Lowering it is refused while something that's waiting wouldn't fit:
 
@@ -143,6 +145,7 @@ These hold with any budget and costs, after any calls in any order, including ch
 - **Changing the budget.** A change is refused only if a waiting group, or one cell of a waiting redraw, costs more by itself than the new budget, and then it always is. Groups that have merged count as one. A refusal gives the lowest budget that would be accepted, and changes nothing. An accepted change alters only the budget, and no other call alters the options.
 - **Groups.** No group is split between frames, even after merging. After every frame, video memory is what you'd get by making some of the accepted groups and redraw cells, in the order that they were accepted, with each group whole. A later write or redraw can still cover part of a group, even in the frame that sends it.
 - **Order.** If you stop writing, and lend any picture that's needed, the queue drains. Video memory then equals the result of making every accepted write and redraw in order.
+- **Fading in.** The condition in the example above holds only when no write or redraw is waiting for any cell, and always does once the queue is drained. test/fade_in.sh reads it from this page, and proves that.
 - **Waiting.** Once a group is accepted, it's sent within one frame for each group that's then in line, whatever is written later. That's at most `backlog()` frames, and at most 120.
 - **Frames.** A frame takes whole groups from the front: all of them if they fit, and otherwise at least one, up to a point where one more wouldn't fit. If no group is left waiting, it adds a redraw's cells as "When a redraw is sent" describes. Its commands write just those cells, and are empty if nothing was waiting. `frame.backlog` and `frame.redraw_left` count the writes and cells that are left.
 - **Refusals.** A write or a group is refused if it has over 120 cells, if the commands chosen for it are over the budget, or if there's no room for it after merging. Otherwise it's accepted. A refusal gives the right reason and number, and leaves the waiting writes as they were. `:full` never happens while the backlog and the group's cells add up to 120 or less.

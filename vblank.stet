@@ -122,6 +122,8 @@ pub fn Queue.backlog(self) -> Size {
 // The number of the redraw's cells that are waiting. They aren't part of the backlog.
 pub fn Queue.redraw_left(self) -> Size { @area.left }
 
+// Whether the frames so far have sent every accepted write and redraw. Wait for this before fading
+// in, since a redraw can have no cells left while the writes that took them are still waiting.
 pub fn Queue.is_drained(self) -> Bool { @backlog() == 0 and @redraw_left() == 0 }
 
 // The line as it would be with a new group, if there were always room.
