@@ -1,18 +1,18 @@
 # Notes
 
 ## Open questions
-- **What should happen if I lower the budget below what something that's waiting needs?** For now the change is refused, changes nothing, and tells me the lowest budget that would be accepted. A waiting group that costs more than the new budget could only overrun the pause (rule 1), be split (rule 2), be dropped (rule 4) or block the queue (rule 5). The same goes for a waiting redraw, if the budget is too low for one cell (rule 11). The other choice is to put the change off until those are sent, but frames would then overrun the pause that I asked for, and I wouldn't be told.
+None.
 
 ## Rules that must always hold
 1. A frame's commands never take more cycles than the budget that's in force when it's planned.
-2. Writes that I group together appear in the same frame. The player never sees half of a group.
+2. Writes that I group together appear in the same frame: a group is never split between frames. A later write or redraw may cover part of it, even in the frame that sends it.
 3. A group that could never fit in the budget that's in force is refused, and a refusal changes nothing that was waiting.
 4. Once the queue is drained, video memory is what it would be if I had made every accepted write and redraw in order. A redraw counts as single writes, all made when it's accepted.
 5. The queue never gets stuck. Every frame sends at least the group at the front, and later writes never push mine back in line. They can make a group ahead of mine larger, and so delay mine, but I wait at most one frame for each group that was in line once mine was accepted, counting mine.
 6. I'm warned when the backlog keeps growing, however slowly or unevenly. I'm also warned while at least as many stalled frames count as the patience, or as many restarts. So if I keep restarting a redraw before it finishes, I'm warned, however seldom I restart it. With a patience of 2 and up, I'm not warned for one burst that's draining.
 7. The queue takes at most 700 bytes, and never uses the heap.
 8. Shapes that don't touch never cost more together than apart, with any table of costs.
-9. No set of cells costs more than it would all by rows, all by columns, or with each cell along its longer line.
+9. No set of cells costs more than it would all by rows, all by columns, or with each cell along its longer line. For choosing that line, a horizontal one stops at the end of its row.
 10. A redraw never holds up my other writes. Each is accepted or refused, and leaves the queue, just when it would with the same budgets and no redraw.
 11. A redraw never gets stuck. A frame that starts with no writes waiting sends at least one of its cells, so long as I lend any picture that it needs. A frame that isn't lent the picture sends my other writes and none of that redraw, and can be stalled.
 12. Changing the budget changes nothing else. It sends nothing, and what's waiting keeps its place in line and isn't merged afresh. The costs, the patience, the redraw and the counts toward the warning all carry on.
@@ -36,5 +36,6 @@
 - Replacing a redraw doesn't clear the count of stalled frames, and a new queue's first frame is compared with a backlog of 0.
 - If my writes take the last cells out of a redraw, the next redraw replaces nothing. The restarts so far still count, until a frame leaves no cells of a redraw.
 - A picture's tiles are read when they're sent, from whichever picture I lend. A picture that's lent when none is needed is ignored.
+- A budget that's too low for something that's waiting is refused, and isn't put off until later. The refusal changes nothing, and tells me the lowest budget that would be accepted.
 - A new budget is judged by what each waiting group costs alone, even if the groups would cost less together, since later writes can take that saving away.
 - A waiting redraw only stands in the way of a budget that's too low for any write at all.

@@ -85,7 +85,7 @@ The demo plays a short scene, and prints its commands and screens:
 | `Queue.new(Options { budget, costs, patience })` | Makes a queue. Each option has a default: 600 cycles, the costs below, and 4. |
 | `set_budget(cycles)` | Changes the budget until the next change. `options.budget` shows the one in force. |
 | `write(write)` | Queues one write. |
-| `write_group(writes)` | Queues writes that have to appear in the same frame. |
+| `write_group(writes)` | Queues writes that are never split between frames. A later write or redraw may cover some of them, even in the frame that sends them. |
 | `backlog()` | Counts the writes that are waiting. A queue holds 120. |
 | `redraw(Rectangle { column, row, width, height }, tiles)` | Queues a part of the map, or `whole_map`. The tiles are `:tile(n)` or `:picture`. |
 | `redraw_left()`, `is_drained()` | Count the redraw's waiting cells, or say whether that and the backlog are both 0. |
@@ -118,7 +118,7 @@ A command may carry on into the next row, or from the map into the palette. To c
 - **What's sent.** A frame has everything, if that fits. Otherwise it has groups from the front of the queue, up to a point where one more wouldn't fit.
 - **What's dropped.** A new group merges with the last waiting group that it shares a cell with, and takes its place in line, so it can appear before writes that were made in between. It goes on toward the front in the same way, until a merge would be too large. Then both are kept whole, and so is every group further ahead, even one that's wholly superseded. A frame never writes a cell twice.
 - **How long a write waits.** At most one frame for each group that's waiting once it's accepted, counting its own. That's never more than `backlog()` frames, or 120. It's usually far fewer, but don't count on that: a later group can merge with one that's ahead, and so take up a pause that the write would have shared.
-- **How it's joined.** Two cells touch if their addresses differ by 1 or by 32. So the end of a row touches the start of the next, and the map touches the palette, but cells that meet only at a corner don't touch. A *shape* is all the cells that are linked by touching. For each shape, the queue tries all rows, all columns, and each cell along its longer line. In any of them, a command that writes just one cell is of the cheapest kind for one cell, on either axis. At that price, it finds the best split of each into runs and fills, and takes the cheapest.
+- **How it's joined.** Two cells touch if their addresses differ by 1 or by 32. So the end of a row touches the start of the next, and the map touches the palette, but cells that meet only at a corner don't touch. A *shape* is all the cells that are linked by touching. For each shape, the queue tries all rows, all columns, and each cell along its longer line. For choosing that line, a horizontal one stops at the end of its row, though commands and shapes carry on. In any layout, a command that writes just one cell is of the cheapest kind for one cell, on either axis. At that price, it finds the best split of each into runs and fills, and takes the cheapest.
 - **What it costs.** A set of cells costs the sum of what its shapes cost alone. That price decides whether a group is accepted, the number in `:over_budget`, whether groups merge, and what a frame sends. One connected shape can still be priced above its cheapest possible commands, and be refused for that. A 7 by 7 block of vertical stripes and a 10-letter label cost 538 cycles if they don't touch, but are refused at 640 if the label carries on from the block's last row.
 - **When a redraw is sent.** It counts as single writes, all made when it's accepted, but takes none of the 120 places. Earlier writes stay in line, and a later accepted write takes its cell out of the redraw. A frame that carries no group over adds the redraw's cells, lowest address first: all if they fit, or else up to a point where one more wouldn't. They're joined and priced with the groups' cells, and together must fit the budget and be at most 120. A cell that both write gets the redraw's tile.
 - **When the budget changes.** Later frames are planned with it, and later writes, groups and redraws are accepted, refused and merged by it. The change itself sends nothing, and what's waiting keeps its place and isn't merged afresh. The counts toward the warning carry on.
