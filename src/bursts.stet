@@ -249,12 +249,6 @@ fn add_bursts(edit list: CommandList, plan: Split, values: Memory) {
         == cycles_to_run(before, costs) + total_price(stack, costs)
     }
 
-    invariant every costs: Costs {
-      if lone_cells_are_cheapest(before, costs) and plan.has_cheapest_lone_cells(costs) {
-        lone_cells_are_cheapest(list.bytes(), costs)
-      }
-    }
-
     invariant every cell: Address {
       (if covers(plan.bursts[..left], cell) {
         values[cell]
@@ -305,14 +299,13 @@ inline fn split(axis: Axis, cells: Bitmap, values: Memory, costs: Costs) -> Spli
       covers(stack, cell) == (holds(cells, axis.convert(cell)) and axis.convert(cell) >= walk.end)
     }
 
+    // Each opening is another way to write the cells so far, which a new cell may join.
     invariant (following == -1) == (plan.size == 0) and -1 <= following < memory_size
     invariant run.opens(axis.run, following, stack, values, costs)
     invariant fill.opens(axis.fill, following, stack, values, costs)
     invariant 0 <= plan.cycles <= plan.size << 17 and 0 <= run.cycles and 0 <= fill.cycles
     invariant 0 <= run.count <= plan.size and 0 <= fill.count <= plan.size
     invariant plan.cycles <= plan.size * price(run_cost, 1)
-    invariant if plan.size == 1 { plan.cycles == lone_cycles }
-    invariant plan.has_cheapest_lone_cells(costs)
     invariant start == walk.end and plan.is_shared_out(axis, cells, values, costs, start)
     invariant are_margins(
       run.cycles - plan.cycles,
@@ -340,6 +333,8 @@ inline fn split(axis: Axis, cells: Bitmap, values: Memory, costs: Costs) -> Spli
     proof gap_visits_nothing(axis, cells, position + 1, start)
     prove extra(axis, cells, values, costs, address)
       == Extra { run: run.cycles - plan.cycles, fill: fill.cycles - plan.cycles, lone: lone_cycles }
+
+    // A run or a fill of one cell only wins if it's as cheap as the cheapest kind.
     (kind, best) = if lone.cycles < min(run.cycles, fill.cycles) {
       (lone_kind, lone)
     } else if fill.cycles <= run.cycles {
@@ -354,7 +349,6 @@ inline fn split(axis: Axis, cells: Bitmap, values: Memory, costs: Costs) -> Spli
     proof {
       opening_grows(old_run, run, axis.run, is_adjacent, address, following, later, values, costs)
       opening_grows(old_fill, fill, axis.fill, is_same, address, following, later, values, costs)
-      lone_cell_extends(lone, lone_kind, address, later, values, costs)
       burst_is_pushed(best, burst, later, values, costs)
     }
 

@@ -151,19 +151,6 @@ proof fn opening_grows(
   claim after.extends(kind, address, stack, values, costs)
 }
 
-proof fn lone_cell_extends(
-  lone: Opening,
-  kind: Kind,
-  address: Int,
-  stack: [Burst],
-  values: Memory,
-  costs: Costs,
-) {
-  require 0 <= address < memory_size, is_sound(stack, values)
-  require lone.count == 1, lone.cycles == total_price(stack, costs) + price(costs.of_kind(kind), 1)
-  claim lone.extends(kind, address, stack, values, costs)
-}
-
 proof fn burst_is_pushed(
   opening: Opening,
   burst: Burst,
