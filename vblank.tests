@@ -1,5 +1,5 @@
 import bytes
-import ./src/drawing { Block, across, describe, down }
+import ./tests/helpers/drawing { Block, across, describe, down }
 
 fn Queue.write_each(edit self, writes: [Write]) {
   for write in writes { @write(write) }

@@ -1,6 +1,6 @@
 import random
-import ../tests/games { random_costs }
-import ./drawing { Block, across, describe, down, play }
+import ../tests/helpers/games { random_costs }
+import ../tests/helpers/drawing { Block, across, describe, down, play }
 import ./video { Write }
 
 fn encoded(writes: [Write], costs: Costs = Costs {}) -> Text {

@@ -1,7 +1,7 @@
 // Examples of changing the budget, through the public interface.
 
 import vblank { BudgetRefusal, Memory, Options, Picture, Queue, Write, memory_size, whole_map }
-import ../src/drawing { across, describe, play }
+import ./helpers/drawing { across, describe, play }
 
 // Each tile is its own address.
 fn numbered(first: Int, last: Int) -> List<Write> {

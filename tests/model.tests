@@ -3,8 +3,8 @@
 
 import random
 import vblank { BudgetRefusal, Options, Picture, Queue, RedrawRefusal, Refusal, Write }
-import ../src/drawing { Block, Pattern, play }
-import ./games {
+import ./helpers/drawing { Block, Pattern, play }
+import ./helpers/games {
   Area, Step, cycles_alone, offer, offer_budget, offer_redraw, random_area, random_block,
   random_budget, random_costs,
 }

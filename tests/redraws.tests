@@ -4,8 +4,8 @@ import vblank {
   Cost, Costs, Frame, Memory, Options, Picture, Queue, Rectangle, RedrawRefusal, Write, memory_size,
   whole_map,
 }
-import ../src/drawing { across, describe, play }
-import ./games { cycles_alone }
+import ./helpers/drawing { across, describe, play }
+import ./helpers/games { cycles_alone }
 
 fn rows(first: Int, last: Int) -> Rectangle {
   Rectangle { ..whole_map, row: first, height: last - first + 1 }

@@ -3,8 +3,8 @@
 
 import random
 import vblank { Memory, Options, Picture, Queue, Write, memory_size }
-import ../src/drawing { Block, play }
-import ./games {
+import ./helpers/drawing { Block, play }
+import ./helpers/games {
   Area, Step, cycles_alone, offer, offer_budget, offer_redraw, random_area, random_block,
   random_budget, random_costs,
 }

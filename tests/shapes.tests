@@ -1,8 +1,8 @@
 // Shapes that don't touch are priced one by one, wherever the queue needs a price.
 
 import vblank { Cost, Costs, Options, Queue, Write }
-import ../src/drawing { across, describe, down }
-import ./games { cycles_alone }
+import ./helpers/drawing { across, describe, down }
+import ./helpers/games { cycles_alone }
 
 fn stripes(left: Int, top: Int, side: Size) -> List<Write> {
   List.filled_by(side * side, i => Write.tile(left + i % side, top + i / side, u8(left + i % side)))

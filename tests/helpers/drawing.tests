@@ -1,7 +1,6 @@
 // Helpers that the tests share, to draw things and to read what was sent.
 
-import ./commands { CommandList, Costs }
-import ./video { Write }
+import vblank { CommandList, Costs, Write }
 
 pub fn across(column: Int, row: Int, tiles: Str) -> List<Write> {
   List.filled_by(tiles.size, i => Write { address: u16(row * 32 + column + i), value: tiles[i] })

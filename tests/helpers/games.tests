@@ -5,7 +5,7 @@ import vblank {
   BudgetRefusal, Column, Cost, Costs, Options, Picture, Queue, Rectangle, RedrawRefusal, Refusal,
   Row, Write,
 }
-import ../src/drawing { Block, Pattern, play }
+import ./drawing { Block, Pattern, play }
 
 pub type Step = draw(Block) | draw_corner(Block) | redraw(Area) | set_budget(u32) | frame
 
