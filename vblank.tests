@@ -1,16 +1,11 @@
 import bytes
-import ./tests/helpers/drawing { Block, across, describe, down }
+import ./tests/helpers/drawing { Block, across, describe, down, numbered, scattered, warnings_for }
 
 fn Queue.write_each(edit self, writes: [Write]) {
   for write in writes { @write(write) }
 }
 
 fn Queue.sent(edit self) -> Text { describe(@next_frame().commands) }
-
-// Cells that don't touch, so that each takes a command of 32 cycles.
-fn scattered(count: Size) -> List<Write> {
-  List.filled_by(count, i => Write { address: u16(i * 7), value: '*' })
-}
 
 test "an idle queue sends nothing, even after an empty group" {
   var queue = Queue.new()
@@ -152,7 +147,7 @@ test "a later group can delay a write, but not past a frame for each group that 
   expect undisturbed.sent() == "horizontal_run 0,0 a; horizontal_run 20,15 b"
 
   // This takes the place of the first write, and a whole pause.
-  queue.write_group(List.filled_by(72, i => Write { address: u16(i), value: u8(i) }))
+  queue.write_group(numbered(0, 71))
   expect queue.next_frame().cycles == 600
   expect queue.sent() == "horizontal_run 20,15 b"
 }
@@ -194,22 +189,6 @@ test "frames warn when the queue keeps turning writes away, though it can't grow
   queue.write(Write.color(2, 1))
   expect queue.write(Write.color(4, 1)) fails :full
   expect queue.next_frame().is_falling_behind
-}
-
-// Plays a game that writes to this many new cells in each frame, of which a pause sends 18. Marks
-// each frame that warns with a "!".
-fn warnings_for(loads: [Size]) -> Text {
-  var queue = Queue.new(), written = 0, marks = ""
-  for load in loads {
-    for _ in 0..load {
-      _ = queue.write(Write { address: u16(written % 330 * 3), value: '*' }) catch :full {}
-      written += 1
-    }
-
-    marks.push(if queue.next_frame().is_falling_behind { '!' } else { '.' })
-  }
-
-  marks
 }
 
 test "frames warn when each burst leaves more behind than the last" {

@@ -1,12 +1,7 @@
 // Examples of changing the budget, through the public interface.
 
-import vblank { BudgetRefusal, Memory, Options, Picture, Queue, Write, memory_size, whole_map }
-import ./helpers/drawing { across, describe, play }
-
-// Each tile is its own address.
-fn numbered(first: Int, last: Int) -> List<Write> {
-  List.filled_by(last - first + 1, i => Write { address: u16(first + i), value: u8(first + i) })
-}
+import vblank { BudgetRefusal, Memory, Options, Queue, Write, memory_size, whole_map }
+import ./helpers/drawing { across, describe, diagonals, numbered, play }
 
 // A group that costs 268 cycles.
 fn first_column() -> List<Write> { List.filled_by(30, row => Write.tile(0, row, u8(100 + row))) }
@@ -29,8 +24,7 @@ test "a lower budget shows in the options, and a redraw is planned with it" {
 }
 
 test "a higher budget speeds up a waiting redraw, to at most 120 cells in a frame" {
-  var picture: Picture = [0; 960]
-  for cell in 0..960 { picture[cell] = u8(cell % 32 + cell / 32) }
+  picture = diagonals()
   var queue = Queue.new(), screen: Memory = [255; memory_size]
   queue.redraw(whole_map, :picture)
   first = queue.next_frame(picture)
@@ -71,7 +65,7 @@ test "a new group is accepted or refused by the new budget" {
   expect queue.next_frame().cycles == 268 and queue.is_drained()
 }
 
-test "so are a new write and a new redraw" {
+test "a new write or redraw is accepted or refused by the new budget" {
   var queue = Queue.new()
   queue.set_budget(31)
   expect queue.write(Write.tile(0, 0, 1)) fails :over_budget(32)
@@ -111,7 +105,7 @@ test "the rises that count toward the warning carry on" {
   }
 }
 
-test "so do the frames that were stalled for want of the picture" {
+test "frames that were stalled for want of the picture still count after a change of budget" {
   var queue = Queue.new()
   queue.redraw(whole_map, :picture)
   for done in 0..4 {

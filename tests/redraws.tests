@@ -1,10 +1,10 @@
 // Examples of redraws, through the public interface.
 
 import vblank {
-  Cost, Costs, Frame, Memory, Options, Picture, Queue, Rectangle, RedrawRefusal, Write, memory_size,
+  Cost, Costs, Frame, Memory, Options, Queue, Rectangle, RedrawRefusal, Write, memory_size,
   whole_map,
 }
-import ./helpers/drawing { across, describe, play }
+import ./helpers/drawing { across, describe, diagonals, numbered, play, warnings_for }
 import ./helpers/games { cycles_alone }
 
 fn rows(first: Int, last: Int) -> Rectangle {
@@ -12,13 +12,6 @@ fn rows(first: Int, last: Int) -> Rectangle {
 }
 
 fn top_left(width: Size, height: Size) -> Rectangle { Rectangle { ..whole_map, width, height } }
-
-// Each tile is its column plus its row.
-fn diagonals() -> Picture {
-  var picture: Picture = [0; 960]
-  for cell in 0..960 { picture[cell] = u8(cell % 32 + cell / 32) }
-  picture
-}
 
 const unwritten = 255
 
@@ -234,18 +227,13 @@ test "a frame that isn't lent the picture sends just the writes" {
   expect queue.next_frame(diagonals()).redraw_left == 0
 }
 
-// A group that takes a whole pause.
-fn long_run() -> List<Write> {
-  List.filled_by(72, i => Write { address: u16(i), value: u8(i) })
-}
-
 fn Queue.warns(edit self) -> Bool { @next_frame().is_falling_behind }
 
 test "frames warn when the writes leave a redraw no cycles, even with a backlog of 0" {
   var game = Game {}
   game.queue.redraw(rows(10, 29), :tile(0))
   for done in 0..4 {
-    game.queue.write_group(long_run())
+    game.queue.write_group(numbered(0, 71))  // This takes a whole pause.
     frame = game.pause()
     expect frame.cycles == 600 and frame.backlog == 0 and frame.redraw_left == 640
     expect frame.is_falling_behind == (done == 3)
@@ -255,31 +243,21 @@ test "frames warn when the writes leave a redraw no cycles, even with a backlog 
   expect last.cycles == 510 and last.redraw_left == 520 and not last.is_falling_behind
 }
 
-// Plays a game with a redraw waiting, in which a pause sends one cell. Before each frame, it writes
-// this many new cells. Marks each frame that warns with a "!".
-fn warnings_for(loads: [Size], patience: u8) -> Text {
-  var queue = Queue.new(Options { budget: 32, patience }), written = 0, marks = ""
+// A queue with a redraw waiting, whose pauses send one cell each.
+fn slow_redraw(patience: u8) -> Queue {
+  var queue = Queue.new(Options { budget: 32, patience })
   queue.redraw(rows(29, 29), :tile(0))
-  for load in loads {
-    for _ in 0..load {
-      queue.write(Write { address: u16(written * 3), value: '*' })
-      written += 1
-    }
-
-    marks.push(if queue.warns() { '!' } else { '.' })
-  }
-
-  marks
+  queue
 }
 
 test "a frame that catches up on the writes isn't stalled, but the earlier ones still count" {
-  expect warnings_for([6, 0, 0, 0, 0, 0, 0], 2) == "......."
-  expect warnings_for([3, 0, 1, 0, 1, 0, 1], 3) == "....!.."
-  expect warnings_for([3, 1, 0, 0, 0], 2) == ".!!!."
+  expect warnings_for([6, 0, 0, 0, 0, 0, 0], slow_redraw(2)) == "......."
+  expect warnings_for([3, 0, 1, 0, 1, 0, 1], slow_redraw(3)) == "....!.."
+  expect warnings_for([3, 1, 0, 0, 0], slow_redraw(2)) == ".!!!."
 }
 
 test "the count of stalled frames reaches any patience, and stays there" {
-  expect warnings_for(List.filled(300, 1), 255) == ".".repeat(254) + "!".repeat(46)
+  expect warnings_for(List.filled(300, 1), slow_redraw(255)) == ".".repeat(254) + "!".repeat(46)
 }
 
 test "stalled frames count across redraws, until a frame finds none waiting" {

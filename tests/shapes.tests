@@ -1,4 +1,6 @@
-// Shapes that don't touch are priced one by one, wherever the queue needs a price.
+// Examples of what shapes cost, through the public interface. Shapes that don't touch are priced
+// one by one, wherever the queue needs a price. Within a shape, a cell that goes by itself, such as
+// a border's corner, gets the cheapest kind of command.
 
 import vblank { Cost, Costs, Options, Queue, Write }
 import ./helpers/drawing { across, describe, down }

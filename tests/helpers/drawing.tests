@@ -1,6 +1,6 @@
 // Helpers that the tests share, to draw things and to read what was sent.
 
-import vblank { CommandList, Costs, Write }
+import vblank { CommandList, Costs, Picture, Queue, Write, capacity }
 
 pub fn across(column: Int, row: Int, tiles: Str) -> List<Write> {
   List.filled_by(tiles.size, i => Write { address: u16(row * 32 + column + i), value: tiles[i] })
@@ -8,6 +8,23 @@ pub fn across(column: Int, row: Int, tiles: Str) -> List<Write> {
 
 pub fn down(column: Int, row: Int, tiles: Str) -> List<Write> {
   List.filled_by(tiles.size, i => Write.tile(column, row + i, tiles[i]))
+}
+
+// The addresses from `first` to `last`, where each tile is its own address.
+pub fn numbered(first: Int, last: Int) -> List<Write> {
+  List.filled_by(last - first + 1, i => Write { address: u16(first + i), value: u8(first + i) })
+}
+
+// Cells that don't touch, so that each takes a command of 32 cycles.
+pub fn scattered(count: Size) -> List<Write> {
+  List.filled_by(count, i => Write { address: u16(i * 7), value: '*' })
+}
+
+// Each tile is its column plus its row.
+pub fn diagonals() -> Picture {
+  var picture: Picture = [0; 960]
+  for cell in 0..960 { picture[cell] = u8(cell % 32 + cell / 32) }
+  picture
 }
 
 pub type Pattern = solid | row_stripes | column_stripes | varied
@@ -74,4 +91,23 @@ pub fn play(bytes: [u8], costs: Costs) -> Played {
   }
 
   played
+}
+
+// Before each frame, writes to this many new cells that don't touch. A pause sends 18 of them with
+// the default budget. Marks each frame that warns with a "!".
+pub fn warnings_for(loads: [Size], take queue: Queue = Queue.new()) -> Text {
+  var written = 0, marks = ""
+  for load in loads {
+    for _ in 0..load {
+      queue.write(Write { address: u16(written % 330 * 3), value: '*' }) catch :full {
+        expect queue.backlog() == capacity
+      }
+
+      written += 1
+    }
+
+    marks.push(if queue.next_frame().is_falling_behind { '!' } else { '.' })
+  }
+
+  marks
 }
