@@ -1,5 +1,7 @@
 import bytes
-import ./tests/helpers/drawing { Block, across, describe, down, numbered, scattered, warnings_for }
+import ./tests/helpers/drawing {
+  Block, across, describe, down, numbered, play, scattered, warnings_for,
+}
 
 fn Queue.write_each(edit self, writes: [Write]) {
   for write in writes { @write(write) }
@@ -64,6 +66,19 @@ test "a group is too large by what it costs, and not by its length" {
 test "a budget of nothing refuses every write" {
   var queue = Queue.new(Options { budget: 0 })
   expect queue.write(Write.color(0, 1)) fails :over_budget(32)
+}
+
+test "a single write needs the budget for just the cheapest kind of command" {
+  costs = Costs { vertical_run: Cost { setup: 10, per_cell: 8 } }
+  var queue = Queue.new(Options { budget: 18, costs })
+  queue.write(Write { address: 5, value: 1 })
+  queue.write(Write { address: 5, value: 2 })
+  expect queue.backlog() == 1
+  frame = queue.next_frame()
+  expect frame.commands.bytes() == [0x20, 5, 1, 2] and frame.cycles == 18
+
+  queue = Queue.new(Options { budget: 17, costs })
+  expect queue.write(Write { address: 5, value: 1 }) fails :over_budget(18)
 }
 
 test "a group with more cells than a queue holds is refused, however cheap" {
@@ -152,6 +167,21 @@ test "a later group can delay a write, but not past a frame for each group that 
   expect queue.sent() == "horizontal_run 20,15 b"
 }
 
+test "a write takes the place of the one it supersedes, and so overtakes those in between" {
+  var queue = Queue.new()
+  queue.write(Write { address: 500, value: 1 })
+  queue.write_each(scattered(40, 1))
+  queue.write(Write.color(0, 15))
+  queue.write(Write { address: 500, value: 2 })
+  expect queue.backlog() == 42
+
+  frames = [queue.next_frame(), queue.next_frame(), queue.next_frame()]
+  sent = frames.map(frame => play(frame.commands.bytes(), Costs {}).writes)
+  expect frames.map(frame => frame.cycles) == [576, 576, 192]
+  expect sent[0].has(Write { address: 500, value: 2 })
+  expect sent.map(writes => writes.has(Write.color(0, 15))) == [false, false, true]
+}
+
 test "the longest wait is 120 frames, however often the writes ahead are made again" {
   var queue = Queue.new(Options { budget: 32 })
   writes = scattered(capacity)
@@ -189,6 +219,32 @@ test "frames warn when the queue keeps turning writes away, though it can't grow
   queue.write(Write.color(2, 1))
   expect queue.write(Write.color(4, 1)) fails :full
   expect queue.next_frame().is_falling_behind
+}
+
+test "refused writes don't warn if every frame empties the queue" {
+  var queue = Queue.new(Options { budget: 1000 })
+  for _ in 0..10 {
+    queue.write_each(numbered(0, 119))
+    for write in numbered(120, 149) { expect queue.write(write) fails :full }
+    frame = queue.next_frame()
+    expect frame.cycles == 984 and frame.backlog == 0 and not frame.is_falling_behind
+  }
+}
+
+test "the warning stays on while the backlog stays level" {
+  var queue = Queue.new(), written = 0
+  for number in 1..=20 {
+    for _ in 0..(if number <= 4 { 19 } else { 18 }) {
+      queue.write(Write { address: u16(written % 141 * 7), value: 1 })
+      written += 1
+    }
+
+    frame = queue.next_frame()
+    expect frame.backlog == min(number, 4) and frame.is_falling_behind == (number >= 4)
+  }
+
+  last = queue.next_frame()
+  expect last.cycles == 128 and queue.is_drained() and not last.is_falling_behind
 }
 
 test "frames warn when each burst leaves more behind than the last" {

@@ -4,7 +4,7 @@ import vblank {
   Cost, Costs, Frame, Memory, Options, Queue, Rectangle, RedrawRefusal, Write, memory_size,
   whole_map,
 }
-import ./helpers/drawing { across, describe, diagonals, numbered, play, warnings_for }
+import ./helpers/drawing { across, describe, diagonals, numbered, play, scattered, warnings_for }
 import ./helpers/games { cycles_alone }
 
 fn rows(first: Int, last: Int) -> Rectangle {
@@ -31,6 +31,9 @@ fn outline(frame: Frame) -> Text {
     .map(command => "{command.kind.name} {command.address} x{command.count}")
     .join("; ")
 }
+
+// The first value of each command.
+fn tiles(frame: Frame) -> List<u8> { frame.commands.iter().map(command => command.values[0]) }
 
 test "a redraw takes none of the places, and a full queue accepts one" {
   var queue = Queue.new()
@@ -162,6 +165,53 @@ test "a frame that carries a group over sends none of the redraw" {
   expect first.backlog == 30 and first.redraw_left == 21
   expect game.pause().cycles == 378 and game.queue.is_drained()
   expect game.screen[..21].all(tile => tile == 0)
+}
+
+test "clearing the map doesn't drop the waiting writes that it covers" {
+  var game = Game {}
+  for write in scattered(120, 1) { game.queue.write(write) }
+  game.queue.redraw(whole_map, :tile(0))
+  expect game.queue.write(Write.color(0, 1)) fails :full
+
+  for number in 1..=15 {
+    frame = game.pause()
+    if number <= 6 { expect frame.cycles == 576 and frame.redraw_left == 960 }
+    if number == 7 {
+      expect (frame.cycles, frame.backlog, frame.redraw_left) == (598, 0, 914)
+    }
+
+    expect game.queue.is_drained() == (number == 15) and not frame.is_falling_behind
+  }
+}
+
+test "a redraw can cover part of a group, in the frame that sends the group" {
+  var game = Game {}
+  game.queue.write_group([Write { address: 70, value: 9 }, Write { address: 900, value: 9 }])
+  game.queue.redraw(whole_map, :tile(0))
+  first = game.pause()
+  expect outline(first) == "horizontal_fill 0 x119; horizontal_run 900 x1"
+  expect first.cycles == 538 and first.redraw_left == 841
+  expect game.screen[..119].all(tile => tile == 0) and game.screen[900] == 9
+
+  for number in 2..=9 {
+    _ = game.pause()
+    expect game.screen[900] == if number < 8 { 9 } else { 0 }
+    expect game.queue.is_drained() == (number == 9)
+  }
+}
+
+test "each frame reads the picture that it's lent, and ignores one that isn't needed" {
+  var queue = Queue.new()
+  queue.redraw(rows(0, 4), :picture)
+  first = queue.next_frame([1; 960])
+  expect outline(first) == "horizontal_fill 0 x120" and tiles(first) == [1] and first.cycles == 510
+  second = queue.next_frame([2; 960])
+  expect outline(second) == "horizontal_fill 120 x40" and tiles(second) == [2]
+  expect second.cycles == 190
+
+  queue.redraw(rows(0, 0), :tile(7))
+  third = queue.next_frame([2; 960])
+  expect outline(third) == "horizontal_fill 0 x32" and tiles(third) == [7] and third.cycles == 158
 }
 
 test "a new redraw needn't cover the cells that have been sent" {

@@ -73,6 +73,17 @@ test "a shape carries on from the end of a row to the start of the next" {
   })
 }
 
+test "a cell's horizontal line stops at the end of its row, when its axis is chosen" {
+  addresses = [62, 63, 64, 65, 66, 95, 127]
+  expect cycles_to_send(addresses.map(cell => Write { address: u16(cell), value: 1 })) == 114
+
+  var queue = Queue.new()
+  queue.write_group(addresses.map(cell => Write { address: u16(cell - 8), value: 1 }))
+  frame = queue.next_frame()
+  bursts = frame.commands.iter().map(command => "{command.kind.name} {command.count}")
+  expect frame.cycles == 92 and bursts == ["horizontal_fill 5", "vertical_fill 2"]
+}
+
 test "a border still uses both axes beside a shape that goes by columns" {
   var border = List<Write>()
   for column in 2..=29 {

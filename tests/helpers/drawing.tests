@@ -16,8 +16,8 @@ pub fn numbered(first: Int, last: Int) -> List<Write> {
 }
 
 // Cells that don't touch, so that each takes a command of 32 cycles.
-pub fn scattered(count: Size) -> List<Write> {
-  List.filled_by(count, i => Write { address: u16(i * 7), value: '*' })
+pub fn scattered(count: Size, value: u8 = '*') -> List<Write> {
+  List.filled_by(count, i => Write { address: u16(i * 7), value })
 }
 
 // Each tile is its column plus its row.
