@@ -3,10 +3,10 @@
 
 import random
 import vblank { BudgetRefusal, Options, Picture, Queue, RedrawRefusal, Refusal, Write }
-import ./helpers/drawing { Block, Pattern, play }
+import ./helpers/drawing { Block, play }
 import ./helpers/games {
-  Area, Step, cycles_alone, offer, offer_budget, offer_redraw, random_area, random_block,
-  random_budget, random_costs,
+  Area, Checker, Odds, Step, crowded, cycles_alone, long_game, offer, offer_budget, offer_redraw,
+  random_costs, restarting_game, with_budgets, with_redraws,
 }
 
 type Cells = Map<Int, u8>
@@ -113,6 +113,7 @@ type Game {
   queue: Queue,
   twin: Queue,  // This is given the same writes and budgets, and no redraws.
   model: Model,
+  retries_budgets: Bool,  // Whether to try the budget that a refusal names, and one cycle less.
   picture: Picture = [0; 960],
   spanning_fills: Int = 0,
   shared_frames: Int = 0,  // Those with both groups and a part of a redraw.
@@ -122,26 +123,82 @@ type Game {
   refused_cuts: Int = 0,
 }
 
-fn Game.new(options: Options) -> Game {
-  Game { queue: Queue.new(options), twin: Queue.new(options), model: Model { options } }
+Game is Checker {
+  fn draw(edit self, block: Block) {
+    writes = block.writes().map(write => Write { ..write, value: write.value % 2 })
+    refusal = offer(edit @queue, writes)
+    expect refusal == @model.offer(writes) and refusal == offer(edit @twin, writes)
+    expect @queue.backlog() == @model.backlog() and @queue.redraw_left() == @model.redraw.size
+  }
+
+  fn redraw(edit self, area: Area) {
+    writes = area.writes(0)
+    refusal = offer_redraw(edit @queue, area, 0)
+    expect refusal == @model.offer_redraw(writes)
+    expect @queue.backlog() == @model.backlog() and @queue.redraw_left() == @model.redraw.size
+    if refusal is none and writes.size > 0 { @picture = area.picture(0) }
+  }
+
+  fn set_budget(edit self, budget: u32) {
+    if @try_budget(budget) is some(:over_budget(least)) and @retries_budgets {
+      expect @try_budget(u32(least - 1)) == :over_budget(least)
+      expect @try_budget(u32(least)) is none
+    }
+  }
+
+  fn show_frame(edit self) {
+    frame = @queue.next_frame(@picture)
+    played = play(frame.commands.bytes(), @model.options.costs)
+    expect played.cycles == frame.cycles and played.cycles <= @model.options.budget
+
+    // The queue chooses how many groups to send, and the backlog shows what it chose.
+    waiting = @model.groups.size
+    var sent = 0
+    while @model.groups[sent..].sum(group => group.size) > frame.backlog { sent += 1 }
+    expect sent == waiting or (sent > 0 and not @model.fit(sent + 1) and not @model.fit(waiting))
+
+    // It also chooses how much of the redraw to send.
+    left = @model.redraw.size
+    drawn = left - frame.redraw_left
+    if sent < waiting {
+      expect drawn == 0
+    } else if drawn < left {
+      expect not @model.redraw_fits(drawn + 1) and not @model.redraw_fits(left)
+      expect drawn > 0 or waiting > 0
+    }
+
+    changes = if drawn > 0 { @model.with_redraw(drawn) } else { @model.first_changes(sent) }
+    expect changes.size <= 120
+    expect cells_of(played.writes) == changes and played.writes.size == changes.size
+
+    for command in frame.commands.iter() {
+      if not command.kind.is_fill or command.count == 1 { continue }
+      (first, second) = (Int(command.address), command.address + command.kind.stride)
+      @spanning_fills += Int(not @model.groups.any(group => group.has(first) and group.has(second)))
+    }
+
+    @model.end_frame(sent, drawn)
+    expect frame.backlog == @model.backlog() and frame.backlog == @queue.backlog()
+    expect frame.redraw_left == @queue.redraw_left()
+
+    usual = @twin.next_frame()
+    is_stalled = @model.stalls >= @model.options.patience
+    keeps_restarting = @model.restarts >= @model.options.patience
+    expect frame.backlog == usual.backlog
+    expect frame.is_falling_behind == (usual.is_falling_behind or is_stalled or keeps_restarting)
+    expect drawn > 0 or frame.commands.bytes() == usual.commands.bytes()
+    @shared_frames += Int(sent > 0 and 0 < drawn < left)
+    @stall_warnings += Int(is_stalled and not usual.is_falling_behind)
+    @restart_warnings += Int(keeps_restarting and not is_stalled and not usual.is_falling_behind)
+  }
+
+  fn drain(edit self) {
+    while @model.backlog() > 0 or @model.redraw.size > 0 { @show_frame() }
+    @show_frame()
+  }
 }
 
-fn Game.draw(edit self, block: Block) {
-  writes = block.writes().map(write => Write { ..write, value: write.value % 2 })
-  refusal = offer(edit @queue, writes)
-  expect refusal == @model.offer(writes) and refusal == offer(edit @twin, writes)
-  expect @queue.backlog() == @model.backlog() and @queue.redraw_left() == @model.redraw.size
-}
-
-fn Game.redraw(edit self, area: Area) {
-  writes = area.writes(0)
-  refusal = offer_redraw(edit @queue, area, 0)
-  expect refusal == @model.offer_redraw(writes)
-  expect @queue.backlog() == @model.backlog() and @queue.redraw_left() == @model.redraw.size
-  if refusal is none and writes.size > 0 { @picture = area.picture(0) }
-}
-
-fn Game.set_budget(edit self, budget: u32) -> BudgetRefusal? {
+fn Game.try_budget(edit self, budget: u32) -> BudgetRefusal? {
   is_busy_cut = budget < @model.options.budget and @model.backlog() > 0
   refusal = offer_budget(edit @queue, budget)
   expect refusal == @model.offer_budget(budget) and @queue.options == @model.options
@@ -152,83 +209,28 @@ fn Game.set_budget(edit self, budget: u32) -> BudgetRefusal? {
   refusal
 }
 
-fn Game.show_frame(edit self) {
-  frame = @queue.next_frame(@picture)
-  played = play(frame.commands.bytes(), @model.options.costs)
-  expect played.cycles == frame.cycles and played.cycles <= @model.options.budget
-
-  // The queue chooses how many groups to send, and the backlog shows what it chose.
-  waiting = @model.groups.size
-  var sent = 0
-  while @model.groups[sent..].sum(group => group.size) > frame.backlog { sent += 1 }
-  expect sent == waiting or (sent > 0 and not @model.fit(sent + 1) and not @model.fit(waiting))
-
-  // It also chooses how much of the redraw to send.
-  left = @model.redraw.size
-  drawn = left - frame.redraw_left
-  if sent < waiting {
-    expect drawn == 0
-  } else if drawn < left {
-    expect not @model.redraw_fits(drawn + 1) and not @model.redraw_fits(left)
-    expect drawn > 0 or waiting > 0
-  }
-
-  changes = if drawn > 0 { @model.with_redraw(drawn) } else { @model.first_changes(sent) }
-  expect changes.size <= 120
-  expect cells_of(played.writes) == changes and played.writes.size == changes.size
-
-  for command in frame.commands.iter() {
-    if not command.kind.is_fill or command.count == 1 { continue }
-    (first, second) = (Int(command.address), command.address + command.kind.stride)
-    @spanning_fills += Int(not @model.groups.any(group => group.has(first) and group.has(second)))
-  }
-
-  @model.end_frame(sent, drawn)
-  expect frame.backlog == @model.backlog() and frame.backlog == @queue.backlog()
-  expect frame.redraw_left == @queue.redraw_left()
-
-  usual = @twin.next_frame()
-  is_stalled = @model.stalls >= @model.options.patience
-  keeps_restarting = @model.restarts >= @model.options.patience
-  expect frame.backlog == usual.backlog
-  expect frame.is_falling_behind == (usual.is_falling_behind or is_stalled or keeps_restarting)
-  expect drawn > 0 or frame.commands.bytes() == usual.commands.bytes()
-  @shared_frames += Int(sent > 0 and 0 < drawn < left)
-  @stall_warnings += Int(is_stalled and not usual.is_falling_behind)
-  @restart_warnings += Int(keeps_restarting and not is_stalled and not usual.is_falling_behind)
-}
-
-fn Game.drain(edit self) {
-  while @model.backlog() > 0 or @model.redraw.size > 0 { @show_frame() }
-  @show_frame()
+fn checked_game(options: Options, steps: [Step], retries_budgets: Bool = false) -> Game {
+  queue = Queue.new(options)
+  var game = Game { queue, twin: queue, model: Model { options }, retries_budgets }
+  game.play(steps)
+  game
 }
 
 test "the queue agrees with a plain list of groups" (options: Options, steps: List<Step>) {
-  var game = Game.new(options)
-  for step in steps {
-    match step {
-      :draw(block) => game.draw(block)
-      :draw_corner(block) => game.draw(Block { ..block, width: 1, height: 1 })
-      :redraw(area) => game.redraw(area)
-      :set_budget(budget) => { _ = game.set_budget(budget) }
-      :frame => game.show_frame()
-    }
-  }
-
-  game.drain()
+  _ = checked_game(options, steps)
 }
 
-fn long_game(edit rng: random.Rng, options: Options) -> Game {
-  var game = Game.new(options)
-  largest = 1 + rng.below(7)
-  steps_per_frame = 2 + rng.below(30)
-  for _ in 0..100 {
-    if rng.below(steps_per_frame) == 0 { game.show_frame() }
-    game.draw(Block { ..random_block(edit rng, largest), pattern: Pattern.all[rng.below(2)] })
-  }
+fn crowded_game(edit rng: random.Rng, options: Options) -> Game {
+  checked_game(options, long_game(edit rng, Odds { ..crowded, rounds: 100, has_solid_rows: true }))
+}
 
-  game.drain()
-  game
+fn game_with_redraws(edit rng: random.Rng, options: Options) -> Game {
+  checked_game(options, long_game(edit rng, Odds { ..with_redraws, has_solid_rows: true }))
+}
+
+fn game_with_budgets(edit rng: random.Rng, options: Options) -> Game {
+  odds = Odds { ..with_budgets, rounds_per_budget: 4, has_solid_rows: true }
+  checked_game(options, long_game(edit rng, odds), retries_budgets: true)
 }
 
 test "the queue agrees with a plain list in a long game with a tight budget" (seed: u64) {
@@ -236,30 +238,16 @@ test "the queue agrees with a plain list in a long game with a tight budget" (se
 
   var rng = random.new(seed)
   options = Options { budget: u32(20 + rng.below(300)), costs: random_costs(edit rng) }
-  _ = long_game(edit rng, options)
+  _ = crowded_game(edit rng, options)
 }
 
 test "long games do have fills that span groups" {
   var rng = random.new(1), spanning_fills = 0
   for _ in 0..10 {
-    spanning_fills += long_game(edit rng, Options { budget: 200 }).spanning_fills
+    spanning_fills += crowded_game(edit rng, Options { budget: 200 }).spanning_fills
   }
 
   expect spanning_fills >= 20
-}
-
-fn long_game_with_redraws(edit rng: random.Rng, options: Options) -> Game {
-  var game = Game.new(options)
-  largest = 1 + rng.below(7)
-  steps_per_frame = 1 + rng.below(8)
-  for _ in 0..60 {
-    if rng.below(steps_per_frame) == 0 { game.show_frame() }
-    if rng.below(6) == 0 { game.redraw(random_area(edit rng)) }
-    game.draw(Block { ..random_block(edit rng, largest), pattern: Pattern.all[rng.below(2)] })
-  }
-
-  game.drain()
-  game
 }
 
 test "the queue agrees with a plain list in a long game with redraws" (seed: u64) {
@@ -268,13 +256,13 @@ test "the queue agrees with a plain list in a long game with redraws" (seed: u64
   var rng = random.new(seed)
   (budget, patience) = (u32(20 + rng.below(700)), u8(1 + rng.below(4)))
   options = Options { budget, costs: random_costs(edit rng), patience }
-  _ = long_game_with_redraws(edit rng, options)
+  _ = game_with_redraws(edit rng, options)
 }
 
 test "long games do share frames with redraws, and warn of stalls" {
   var rng = random.new(1), shared_frames = 0, stall_warnings = 0
   for _ in 0..10 {
-    game = long_game_with_redraws(edit rng, Options { budget: 150, patience: 2 })
+    game = game_with_redraws(edit rng, Options { budget: 150, patience: 2 })
     shared_frames += game.shared_frames
     stall_warnings += game.stall_warnings
   }
@@ -282,60 +270,23 @@ test "long games do share frames with redraws, and warn of stalls" {
   expect shared_frames >= 20 and stall_warnings >= 20
 }
 
-fn long_game_with_budgets(edit rng: random.Rng, options: Options) -> Game {
-  var game = Game.new(options)
-  largest = 1 + rng.below(7)
-  steps_per_frame = 1 + rng.below(12)
-  for _ in 0..60 {
-    if rng.below(steps_per_frame) == 0 { game.show_frame() }
-    if rng.below(12) == 0 { game.redraw(random_area(edit rng)) }
-    if rng.below(4) == 0 and game.set_budget(random_budget(edit rng)) is some(:over_budget(least)) {
-      expect game.set_budget(u32(least - 1)) == :over_budget(least)
-      expect game.set_budget(u32(least)) is none
-    }
-
-    game.draw(Block { ..random_block(edit rng, largest), pattern: Pattern.all[rng.below(2)] })
-  }
-
-  game.drain()
-  game
-}
-
 test "the queue agrees with a plain list in a long game whose budget changes" (seed: u64) {
   set_time_limit(120s)
 
   var rng = random.new(seed)
   options = Options { costs: random_costs(edit rng), patience: u8(1 + rng.below(4)) }
-  _ = long_game_with_budgets(edit rng, options)
+  _ = game_with_budgets(edit rng, options)
 }
 
 test "long games do lower the budget with groups waiting, and are sometimes refused" {
   var rng = random.new(1), busy_cuts = 0, refused_cuts = 0
   for _ in 0..10 {
-    game = long_game_with_budgets(edit rng, Options {})
+    game = game_with_budgets(edit rng, Options {})
     busy_cuts += game.busy_cuts
     refused_cuts += game.refused_cuts
   }
 
   expect busy_cuts >= 20 and refused_cuts >= 20
-}
-
-// Two random areas seldom cover each other, so this game keeps asking for the same one.
-fn long_game_with_restarts(edit rng: random.Rng, options: Options) -> Game {
-  var game = Game.new(options)
-  area = random_area(edit rng)
-  frames_per_ask = 1 + rng.below(6)
-  for _ in 0..40 {
-    while rng.below(frames_per_ask + 1) == 0 { game.redraw(area) }
-    if rng.below(8) == 0 { game.redraw(random_area(edit rng)) }
-    if rng.below(8) == 0 { _ = game.set_budget(random_budget(edit rng)) }
-    if rng.below(2) == 0 { game.draw(random_block(edit rng, 4)) }
-    game.show_frame()
-  }
-
-  _ = game.set_budget(700)  // A low budget could take 960 frames to drain.
-  game.drain()
-  game
 }
 
 test "the queue agrees with a plain list in a long game that restarts a redraw" (seed: u64) {
@@ -344,13 +295,13 @@ test "the queue agrees with a plain list in a long game that restarts a redraw" 
   var rng = random.new(seed)
   (budget, patience) = (u32(20 + rng.below(200)), u8(1 + rng.below(4)))
   options = Options { budget, costs: random_costs(edit rng), patience }
-  _ = long_game_with_restarts(edit rng, options)
+  _ = checked_game(options, restarting_game(edit rng))
 }
 
 test "long games do warn of restarts alone" {
   var rng = random.new(1), restart_warnings = 0
   for _ in 0..10 {
-    game = long_game_with_restarts(edit rng, Options { budget: 100, patience: 3 })
+    game = checked_game(Options { budget: 100, patience: 3 }, restarting_game(edit rng))
     restart_warnings += game.restart_warnings
   }
 

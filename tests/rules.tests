@@ -5,8 +5,8 @@ import random
 import vblank { Memory, Options, Picture, Queue, Write, memory_size }
 import ./helpers/drawing { Block, play }
 import ./helpers/games {
-  Area, Step, cycles_alone, offer, offer_budget, offer_redraw, random_area, random_block,
-  random_budget, random_costs,
+  Area, Checker, Step, crowded, cycles_alone, long_game, offer, offer_budget, offer_redraw,
+  random_costs, with_budgets, with_redraws,
 }
 
 // A value's upper bits are the number of the group or redraw that wrote it, so the screen shows
@@ -27,64 +27,101 @@ type Game {
   awaited: List<Awaited> = [],
 }
 
-fn Game.draw(edit self, block: Block) {
-  if @accepted == max_groups { return }
-  number = @accepted + 1
-  writes = block.writes().map(write => Write { ..write, value: u8(number * 2 + write.value % 2) })
-  before = copy @queue
-  refusal = offer(edit @queue, writes)
+Game is Checker {
+  fn draw(edit self, block: Block) {
+    if @accepted == max_groups { return }
+    number = @accepted + 1
+    writes = block.writes().map(write => Write { ..write, value: u8(number * 2 + write.value % 2) })
+    before = copy @queue
+    refusal = offer(edit @queue, writes)
 
-  if writes.size > 120 {
-    expect refusal == :over_capacity(writes.size)
-  } else {
-    cycles = cycles_alone(writes, before.options.costs)
-    if cycles > before.options.budget {
-      expect refusal == :over_budget(cycles)
-    } else if refusal is not none {
-      expect refusal == :full and before.backlog() + writes.size > 120
+    if writes.size > 120 {
+      expect refusal == :over_capacity(writes.size)
+    } else {
+      cycles = cycles_alone(writes, before.options.costs)
+      if cycles > before.options.budget {
+        expect refusal == :over_budget(cycles)
+      } else if refusal is not none {
+        expect refusal == :full and before.backlog() + writes.size > 120
+      }
     }
+
+    if refusal is not none {
+      expect drained(@queue, @picture) == drained(before, @picture)
+      expect @queue.redraw_left() == before.redraw_left()
+      return
+    }
+
+    for write in writes { @direct[write.address] = write.value }
+    @accepted = number
+
+    // A group waits at most a frame for each group in line, and so never longer than the backlog.
+    frames_left = min(@awaited.size + 1, @queue.backlog())
+    @awaited.push(Awaited { number, writes, frames_left })
   }
 
-  if refusal is not none {
-    expect drained(@queue, @picture) == drained(before, @picture)
-    expect @queue.redraw_left() == before.redraw_left()
-    return
+  fn redraw(edit self, area: Area) {
+    if @accepted == max_groups { return }
+    base = u8((@accepted + 1) * 2)
+    before = copy @queue
+    if offer_redraw(edit @queue, area, base) is not none or area.rectangle().is_empty() {
+      expect @queue == before
+      return
+    }
+
+    for write in area.writes(base) { @direct[write.address] = write.value }
+    @picture = area.picture(base)
+    @accepted += 1
   }
 
-  for write in writes { @direct[write.address] = write.value }
-  @accepted = number
+  // The groups that are awaited keep the waits that they were promised.
+  fn set_budget(edit self, budget: u32) {
+    before = copy @queue
+    if offer_budget(edit @queue, budget) is not none {
+      expect @queue == before and budget < before.options.budget and not before.is_drained()
+      return
+    }
 
-  // A group waits at most a frame for each group in line, and so never longer than the backlog.
-  frames_left = min(@awaited.size + 1, @queue.backlog())
-  @awaited.push(Awaited { number, writes, frames_left })
-}
-
-fn Game.redraw(edit self, area: Area) {
-  if @accepted == max_groups { return }
-  base = u8((@accepted + 1) * 2)
-  before = copy @queue
-  if offer_redraw(edit @queue, area, base) is not none or area.rectangle().is_empty() {
-    expect @queue == before
-    return
+    expect @queue.options == Options { ..before.options, budget }
+    var restored = copy @queue
+    restored.set_budget(before.options.budget)
+    expect restored == before
   }
 
-  for write in area.writes(base) { @direct[write.address] = write.value }
-  @picture = area.picture(base)
-  @accepted += 1
-}
+  fn show_frame(edit self) {
+    (before, was_left) = (@queue.backlog(), @queue.redraw_left())
+    frame = @queue.next_frame(@picture)
+    played = play(frame.commands.bytes(), @queue.options.costs)
+    expect played.cycles == frame.cycles and played.cycles <= @queue.options.budget
+    expect frame.backlog == @queue.backlog() and (frame.backlog < before or before == 0)
+    expect frame.redraw_left < was_left or was_left == 0 or before > 0
 
-// The groups that are awaited keep the waits that they were promised.
-fn Game.set_budget(edit self, budget: u32) {
-  before = copy @queue
-  if offer_budget(edit @queue, budget) is not none {
-    expect @queue == before and budget < before.options.budget and not before.is_drained()
-    return
+    var applied = copy @screen
+    frame.commands.apply(edit applied)
+    for write in played.writes {
+      expect author(write.value) > author(@screen[write.address])
+      @screen[write.address] = write.value
+    }
+
+    expect applied == @screen
+
+    // If any of a group is on the screen, none of its cells shows anything older.
+    @awaited.retain(
+      group => group.writes.any(write => author(@screen[write.address]) < group.number)
+    )
+    for edit group in @awaited {
+      expect group.writes.all(write => author(@screen[write.address]) != group.number)
+      group.frames_left -= 1
+      expect group.frames_left > 0
+    }
+
+    if frame.backlog == 0 { expect @cells_behind() == frame.redraw_left }
   }
 
-  expect @queue.options == Options { ..before.options, budget }
-  var restored = copy @queue
-  restored.set_budget(before.options.budget)
-  expect restored == before
+  fn drain(edit self) {
+    while not @queue.is_drained() { @show_frame() }
+    expect @screen == @direct
+  }
 }
 
 // The frames that send the backlog.
@@ -94,107 +131,41 @@ fn drained(take queue: Queue, picture: Picture) -> List<List<u8>> {
   frames
 }
 
-fn Game.show_frame(edit self) {
-  (before, was_left) = (@queue.backlog(), @queue.redraw_left())
-  frame = @queue.next_frame(@picture)
-  played = play(frame.commands.bytes(), @queue.options.costs)
-  expect played.cycles == frame.cycles and played.cycles <= @queue.options.budget
-  expect frame.backlog == @queue.backlog() and (frame.backlog < before or before == 0)
-  expect frame.redraw_left < was_left or was_left == 0 or before > 0
-
-  var applied = copy @screen
-  frame.commands.apply(edit applied)
-  for write in played.writes {
-    expect author(write.value) > author(@screen[write.address])
-    @screen[write.address] = write.value
-  }
-
-  expect applied == @screen
-
-  // If any of a group is on the screen, none of its cells shows anything older.
-  @awaited.retain(group => group.writes.any(write => author(@screen[write.address]) < group.number))
-  for edit group in @awaited {
-    expect group.writes.all(write => author(@screen[write.address]) != group.number)
-    group.frames_left -= 1
-    expect group.frames_left > 0
-  }
-
-  if frame.backlog == 0 { expect @cells_behind() == frame.redraw_left }
-}
-
 fn Game.cells_behind(self) -> Int {
   var count = 0
   for cell, value in @screen { count += Int(value != @direct[cell]) }
   count
 }
 
-fn Game.drain(edit self) {
-  while not @queue.is_drained() { @show_frame() }
-  expect @screen == @direct
+fn check_game(options: Options, steps: [Step]) {
+  var game = Game { queue: Queue.new(options) }
+  game.play(steps)
 }
 
 test "the rules hold with any budget and costs" (options: Options, steps: List<Step>) {
-  var game = Game { queue: Queue.new(options) }
-  for step in steps {
-    match step {
-      :draw(block) => game.draw(block)
-      :draw_corner(block) => game.draw(Block { ..block, width: 1, height: 1 })
-      :redraw(area) => game.redraw(area)
-      :set_budget(budget) => game.set_budget(budget)
-      :frame => game.show_frame()
-    }
-  }
-
-  game.drain()
+  check_game(options, steps)
 }
 
-// Generated budgets are seldom close to what the groups cost, and generated games are short.
 test "the rules hold in a long game with a tight budget" (seed: u64) {
   set_time_limit(120s)
 
   var rng = random.new(seed)
-  costs = random_costs(edit rng)
-  var game = Game { queue: Queue.new(Options { budget: u32(20 + rng.below(300)), costs }) }
-  largest = 1 + rng.below(7)
-  steps_per_frame = 2 + rng.below(30)
-  for _ in 0..130 {
-    if rng.below(steps_per_frame) == 0 { game.show_frame() }
-    game.draw(random_block(edit rng, largest))
-  }
-
-  game.drain()
+  options = Options { costs: random_costs(edit rng), budget: u32(20 + rng.below(300)) }
+  check_game(options, long_game(edit rng, crowded))
 }
 
 test "the rules hold in a long game with redraws" (seed: u64) {
   set_time_limit(120s)
 
   var rng = random.new(seed)
-  costs = random_costs(edit rng)
-  var game = Game { queue: Queue.new(Options { budget: u32(20 + rng.below(700)), costs }) }
-  largest = 1 + rng.below(7)
-  steps_per_frame = 1 + rng.below(8)
-  for _ in 0..60 {
-    if rng.below(steps_per_frame) == 0 { game.show_frame() }
-    if rng.below(6) == 0 { game.redraw(random_area(edit rng)) }
-    game.draw(random_block(edit rng, largest))
-  }
-
-  game.drain()
+  options = Options { costs: random_costs(edit rng), budget: u32(20 + rng.below(700)) }
+  check_game(options, long_game(edit rng, with_redraws))
 }
 
 test "the rules hold in a long game whose budget changes" (seed: u64) {
   set_time_limit(120s)
 
   var rng = random.new(seed)
-  var game = Game { queue: Queue.new(Options { costs: random_costs(edit rng) }) }
-  largest = 1 + rng.below(7)
-  steps_per_frame = 1 + rng.below(12)
-  for _ in 0..60 {
-    if rng.below(steps_per_frame) == 0 { game.show_frame() }
-    if rng.below(12) == 0 { game.redraw(random_area(edit rng)) }
-    if rng.below(3) == 0 { game.set_budget(random_budget(edit rng)) }
-    game.draw(random_block(edit rng, largest))
-  }
-
-  game.drain()
+  options = Options { costs: random_costs(edit rng) }
+  check_game(options, long_game(edit rng, with_budgets))
 }
