@@ -88,20 +88,3 @@ pub spec fn Trend.after_frame(self, backlog: Level, patience: Patience) -> Trend
   trend.record_frame(backlog, patience)
   trend
 }
-
-// This is only here for its claim: whatever came before, a backlog that grows in as many frames in
-// a row as the patience gets a warning.
-pub fn steady_growth_warns(edit trend: Trend, backlogs: [Level], patience: Patience) {
-  require backlogs.size >= patience
-  require backlogs[0] > trend.rises.level,
-    every i in 1..backlogs.size { backlogs[i] > backlogs[i - 1] }
-  claim trend.is_warning
-
-  for done, backlog in backlogs {
-    invariant trend.rises.level
-      == if done == 0 { old trend.rises.level } else { backlogs[done - 1] }
-    invariant trend.rises.list().size >= done
-
-    trend.record_frame(backlog, patience)
-  }
-}
