@@ -131,7 +131,7 @@ A command may carry on into the next row, or from the map into the palette. To c
 
 ## Size and speed
 
-A queue is 688 bytes and a frame is 512. A call also uses up to about 16 KB of stack, by the compiler's estimate. On one x86-64 core, the best times in bench/main.stet are about 23 ns for a single write, 2.2 µs to write and send an ordinary frame, and 16 µs to pick a frame from a full queue. With 120 scattered cells, it takes 4.2 µs to price and queue them as one group, and 11 µs to pick a frame from them as single writes.
+A queue is 680 bytes and a frame is 512. A call also uses up to about 16 KB of stack, by the compiler's estimate. On one x86-64 core, the best times in bench/main.stet are about 23 ns for a single write, 2.2 µs to write and send an ordinary frame, and 16 µs to pick a frame from a full queue. With 120 scattered cells, it takes 4.2 µs to price and queue them as one group, and 11 µs to pick a frame from them as single writes.
 
 While a level loads, it takes 19 µs to write a score and plan the frame, or 27 µs if the redraw is four columns wide. Asking to redraw the whole map takes 0.4 µs.
 

@@ -168,14 +168,15 @@ pub type Watcher {
   restarts: Size = 0,  // How many frames have followed that, since one left no cells of a redraw.
   cells_redrawn: Size = 0,  // How many have been sent, since no cell of a redraw was waiting.
 }
-  claim @queue.trend().rises.level == @last_backlog and @queue.trend().has_overflowed == @was_full
-  claim @queue.trend().rises.list() == @rises and @rises.size >= @growing_frames
-  claim @queue.trend().full_frames >= min(@full_frames, @queue.options.patience)
-  claim @queue.trend().growth() <= @strained_frames
-  claim if @queue.trend().is_warning { @strained_frames >= @queue.options.patience }
-  claim @queue.stalled_frames() == min(@stalled_frames, @queue.options.patience)
-  claim @queue.restarted_frames() == min(@restarts, @queue.options.patience)
-  claim @queue.is_restarting() == @was_replaced
+  claim @queue.warning.growth.rises.level == @last_backlog
+    and @queue.warning.growth.has_overflowed == @was_full
+  claim @queue.warning.growth.rises.list() == @rises and @rises.size >= @growing_frames
+  claim @queue.warning.growth.full_frames >= min(@full_frames, @queue.options.patience)
+  claim @queue.warning.growth.growth() <= @strained_frames
+  claim if @queue.warning.growth.is_warning { @strained_frames >= @queue.options.patience }
+  claim @queue.warning.stalled_frames == min(@stalled_frames, @queue.options.patience)
+  claim @queue.warning.restarts == min(@restarts, @queue.options.patience)
+  claim @queue.warning.was_replaced == @was_replaced
 
   // Each restart gives the queue at most one more map to draw.
   claim @cells_redrawn <= palette_start * (@restarts + 1)
@@ -261,7 +262,7 @@ pub fn Watcher.next_frame(edit self, picture: read Picture?) -> Frame {
   @full_frames = if frame.backlog == 0 { 0 } else { @full_frames + Int(@was_full) }
   @rises.push(@last_backlog)
   @rises.retain(start => start < frame.backlog)
-  prove @queue.trend().rises.list() == @rises
+  prove @queue.warning.growth.rises.list() == @rises
   (@last_backlog, @was_full, @was_replaced) = (frame.backlog, false, false)
   frame
 }

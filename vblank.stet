@@ -16,8 +16,9 @@ import ./src/line { all_fit, cell_count, combined, final_value, joined }
 import ./src/patch { Patch }
 import ./src/plans { plan_groups, plan_redraw }
 import ./src/redraw { Redraw }
-import ./src/trend { Trend }
+import ./src/trend
 import ./src/video { last_value }
+import ./src/warning { Outcome, Warning }
 
 pub const columns = video.columns
 pub const tile_rows = video.tile_rows
@@ -57,15 +58,12 @@ pub data Frame {
   redraw_left: u32 = 0,     // The number of the redraw's cells that are still waiting.
 }
 
-// A plain value of 688 bytes, with nothing on the heap.
+// A plain value of 680 bytes, with nothing on the heap.
 pub type Queue {
   pub readonly options: Options,
   waiting: Backlog,
-  growth: Trend,
   area: Redraw,
-  stalls: u8 = 0,              // The stalled frames that still count, up to the patience.
-  restarts: u8 = 0,            // The same, for the frames that were restarts.
-  was_replaced: Bool = false,  // Whether a redraw was replaced unfinished since the last frame.
+  internal readonly warning: Warning,
 }
   // No group or cell of a redraw is ever too large to send, so the queue can't get stuck.
   claim all_fit(@waiting.groups(), @options)
@@ -73,26 +71,27 @@ pub type Queue {
   claim every pub method { @options.costs == old @options.costs }
   claim every pub method { @options.patience == old @options.patience }
   claim every pub method except [set_budget] { @options == old @options }
-  claim every pub method except [next_frame] { @restarts == old @restarts }
-  claim every pub method except [next_frame, redraw] { @was_replaced == old @was_replaced }
+
+  // Only a frame counts stalls and restarts, and only a redraw makes the next frame a restart.
+  claim every pub method except [next_frame] {
+    @warning.stalled_frames == old @warning.stalled_frames
+      and @warning.restarts == old @warning.restarts
+  }
+
+  claim every pub method except [next_frame, redraw] {
+    @warning.was_replaced == old @warning.was_replaced
+  }
 
 // The groups that are waiting, from the front of the line.
 internal spec fn Queue.groups(self) -> [Patch] { @waiting.groups() }
 
-internal spec fn Queue.trend(self) -> Trend { @growth }
-
 internal spec fn Queue.waiting_redraw(self) -> Redraw { @area }
-
-internal spec fn Queue.stalled_frames(self) -> Int { @stalls }
-
-internal spec fn Queue.restarted_frames(self) -> Int { @restarts }
-
-// Whether the next frame is a restart.
-internal spec fn Queue.is_restarting(self) -> Bool { @was_replaced }
 
 // Whether two queues differ only in their redraws.
 internal spec fn Queue.has_same_writes(self, other: Queue) -> Bool {
-  @options == other.options and @waiting == other.waiting and @growth == other.growth
+  @options == other.options
+    and @waiting == other.waiting
+    and @warning.growth == other.warning.growth
 }
 
 // What draining the queue with this picture would leave in a cell, or none if it wouldn't write it.
@@ -105,11 +104,10 @@ pub spec fn Queue.pending(self, cell: Address) -> u8? { @pending_with(cell, none
 
 pub fn Queue.new(options: Options = Options {}) -> Queue {
   claim result.options == options and result.is_drained()
-  claim result.trend() == Trend.new() and result.stalls == 0
-  claim result.restarts == 0 and not result.was_replaced
+  claim result.warning == Warning.new()
   claim never allocates
 
-  Queue { options, waiting: Backlog.new(), growth: Trend.new(), area: Redraw.new() }
+  Queue { options, waiting: Backlog.new(), area: Redraw.new(), warning: Warning.new() }
 }
 
 // The number of writes that are waiting.
@@ -165,7 +163,7 @@ pub fn Queue.write(edit self, write: Write) fails Refusal {
     (old self).is_reason(refusal, group) and identical(@waiting, old @waiting)
   }
 
-  claim @trend().has_noted((old self).trend(), fails :full) and @stalls == old @stalls
+  claim @warning.growth.has_noted(old @warning.growth, fails :full)
   claim never allocates
   claim never panics
   claim terminates
@@ -204,7 +202,7 @@ pub fn Queue.write_group(edit self, writes: [Write]) fails Refusal {
     (old self).is_reason(refusal, offered) and identical(@waiting, old @waiting)
   }
 
-  claim @trend().has_noted((old self).trend(), fails :full) and @stalls == old @stalls
+  claim @warning.growth.has_noted(old @warning.growth, fails :full)
   claim never allocates
   claim never panics
   claim terminates
@@ -218,7 +216,7 @@ pub fn Queue.write_group(edit self, writes: [Write]) fails Refusal {
   }
 
   if not @waiting.add(group, @options) {
-    @growth.record_overflow()
+    @warning.record_overflow()
     fail :full
   }
 
@@ -241,11 +239,12 @@ pub fn Queue.redraw(edit self, rectangle: Rectangle, tiles: Tiles) fails RedrawR
   } else {
     @redraw_left() == rectangle.width * rectangle.height
       and @area.tiles == tiles
-      and @was_replaced == (old @was_replaced or (old @area).left > 0)
+      and @warning.was_replaced == (old @warning.was_replaced or (old @area).left > 0)
       and every cell: Address { @area.has(cell) == rectangle.has(cell) }
   }
 
-  claim identical(self, Queue { ..old self, area: @area, was_replaced: @was_replaced })
+  claim identical(self, Queue { ..old self, area: @area, warning: @warning })
+  claim @warning.growth == old @warning.growth
   claim never allocates
   claim never panics
   claim terminates
@@ -254,7 +253,7 @@ pub fn Queue.redraw(edit self, rectangle: Rectangle, tiles: Tiles) fails RedrawR
   cycles = cycles_for_one_cell(@options.costs)
   if cycles > @options.budget { fail :over_budget(cycles) }
   if not @area.is_inside(rectangle) { fail :busy }
-  if @area.left > 0 { @was_replaced = true }
+  if @area.left > 0 { @warning.record_replacement() }
   @area = Redraw.of(rectangle, tiles)
 }
 
@@ -310,6 +309,7 @@ pub fn Queue.next_frame(edit self, picture: read Picture? = none) -> Frame {
   spec earlier = (old self).groups()
   spec redrawing = old @area
 
+  // The commands fit the pause.
   claim result.cycles == cycles_to_run(result.commands.bytes(), @options.costs)
   claim result.cycles <= @options.budget
   claim lone_cells_are_cheapest(result.commands.bytes(), @options.costs)
@@ -322,9 +322,8 @@ pub fn Queue.next_frame(edit self, picture: read Picture? = none) -> Frame {
       and not fits(combined(@sent_from(earlier) + [left_out]), @options)
   }
 
-  // The redraw has no say in that, or in how the backlog's growth is counted.
+  // The redraw has no say in that.
   claim @waiting == (old @waiting).without_front(plan_groups(old @waiting, @options).end)
-  claim @growth == (old @growth).after_frame(u8(@waiting.size), @options.patience)
   claim @has_drawn(redrawing) or result.commands == plan_groups(old @waiting, @options).commands
 
   // If that's every group, it adds the redraw's cells, from the lowest address up to
@@ -364,29 +363,23 @@ pub fn Queue.next_frame(edit self, picture: read Picture? = none) -> Frame {
       == (@pending_with(cell, picture) else value_written(result.commands.bytes(), cell))
   }
 
+  // The frame says what's left.
   claim result.backlog == @backlog() and result.backlog == cell_count(@groups())
   claim result.backlog <= max((old self).backlog() - 1, 0)
   claim result.redraw_left == @redraw_left()
-  claim @stalls
-    == if @has_drawn(redrawing) or redrawing.left == 0 {
-      0
-    } else {
-      old @stalls
-        + Int(result.backlog >= (old self).trend().rises.level and old @stalls < @options.patience)
-    }
 
-  claim not @was_replaced
-  claim @restarts
-    == if result.redraw_left == 0 {
-      0
-    } else {
-      old @restarts + Int(old @was_replaced and old @restarts < @options.patience)
-    }
-
+  // It counts toward the warning, as src/warning.stet describes.
+  claim @warning == (old @warning).after_frame(
+    Outcome {
+      backlog: u8(result.backlog),
+      redraw_was_left: redrawing.left,
+      redraw_left: @area.left,
+    },
+    @options.patience,
+  )
+  claim result.is_falling_behind == @warning.is_on(@options.patience)
   claim if @is_drained() { not result.is_falling_behind }
-  claim @trend().follows((old self).trend(), result.backlog, @options.patience)
-  claim result.is_falling_behind
-    == (@trend().is_warning or @stalls >= @options.patience or @restarts >= @options.patience)
+
   claim never allocates
   claim never panics
   claim terminates
@@ -405,27 +398,18 @@ pub fn Queue.next_frame(edit self, picture: read Picture? = none) -> Frame {
   proof line.final_value_of_both(earlier[..taken], earlier[taken..])
   prove earlier[..taken] + earlier[taken..] == earlier and @sent_from(earlier) == earlier[..taken]
 
-  // A frame that's catching up on the writes isn't stalled, but doesn't clear the count either.
-  if was_left == 0 or @area.left < was_left {
-    @stalls = 0
-  } else if @waiting.size >= @growth.rises.level and @stalls < @options.patience {
-    @stalls += 1
+  outcome = Outcome {
+    backlog: u8(@waiting.size),
+    redraw_was_left: was_left,
+    redraw_left: @area.left,
   }
 
-  // Sending some of a redraw doesn't clear this count, since a restart sends those cells again.
-  if @area.left == 0 {
-    @restarts = 0
-  } else if @was_replaced and @restarts < @options.patience {
-    @restarts += 1
-  }
-
-  @was_replaced = false
-  @growth.record_frame(u8(@waiting.size), @options.patience)
+  @warning = @warning.after_frame(outcome, @options.patience)
   Frame {
     commands: plan.commands,
     cycles: plan.cycles,
     backlog: @waiting.size,
-    is_falling_behind: @growth.is_warning or max(@stalls, @restarts) >= @options.patience,
+    is_falling_behind: @warning.is_on(@options.patience),
     redraw_left: u32(@area.left),
   }
 }

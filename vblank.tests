@@ -295,6 +295,6 @@ fn size_in_bytes<T: Copy + Owned>(value: T) -> Int? {
 test "a queue and a frame take a few hundred bytes, however much is waiting" {
   var queue = Queue.new()
   queue.write_each(scattered(each(0, capacity)))
-  expect size_in_bytes(queue) == 688
+  expect size_in_bytes(queue) == 680
   expect size_in_bytes(queue.next_frame()) == 512
 }

@@ -1,4 +1,5 @@
-// Watches the backlog after each frame, and warns when it keeps growing.
+// Watches the backlog after each frame, and says when it keeps growing. That's one of the reasons
+// to warn, which are in warning.stet.
 
 import ./rises { Level, Rises }
 
@@ -18,6 +19,9 @@ pub type Trend {
   claim @peak / 2 <= @rises.level <= @peak
 
 pub fn Trend.new() -> Trend { Trend {} }
+
+// The writes that the last frame carried over, or 0 before the first.
+pub fn Trend.last_backlog(self) -> Level { @rises.level }
 
 // How far the growth has been counted, by whichever way is ahead.
 pub spec fn Trend.growth(self) -> Int { max(@rises.list().size, max(@new_peaks, @full_frames)) }
@@ -82,8 +86,8 @@ pub fn Trend.record_frame(edit self, backlog: Level, patience: Patience) {
   }
 }
 
-// The same as a value, for claims that compare two queues.
-pub spec fn Trend.after_frame(self, backlog: Level, patience: Patience) -> Trend {
+// The same as a value.
+pub fn Trend.after_frame(self, backlog: Level, patience: Patience) -> Trend {
   var trend = self
   trend.record_frame(backlog, patience)
   trend
