@@ -14,7 +14,7 @@ import ./src/console { cycles_to_run, lone_cells_are_cheapest, value_written }
 import ./src/limits { cycles_for_one_cell, fits, says_why, why_too_large }
 import ./src/line { all_fit, cell_count, combined, final_value, joined }
 import ./src/patch { Patch }
-import ./src/plans { plan_groups, plan_redraw }
+import ./src/plans { plan_frame, plan_groups }
 import ./src/redraw { Redraw }
 import ./src/trend
 import ./src/video { last_value }
@@ -323,7 +323,7 @@ pub fn Queue.next_frame(edit self, picture: read Picture? = none) -> Frame {
   }
 
   // The redraw has no say in that.
-  claim @waiting == (old @waiting).without_front(plan_groups(old @waiting, @options).end)
+  claim @waiting == (old @waiting).without_front(plan_groups(old @waiting, @options).writes_sent)
   claim @has_drawn(redrawing) or result.commands == plan_groups(old @waiting, @options).commands
 
   // If that's every group, it adds the redraw's cells, from the lowest address up to
@@ -384,27 +384,18 @@ pub fn Queue.next_frame(edit self, picture: read Picture? = none) -> Frame {
   claim never panics
   claim terminates
 
-  var plan = plan_groups(@waiting, @options)
-  (sent, was_left) = (plan.end, @area.left)
+  plan = plan_frame(@waiting, @area, picture, @options)
+  spec taken = @waiting.groups_before(plan.writes_sent)
 
-  // A redraw waits for every group, so no older write can land on top of it.
-  if sent == @waiting.size and @area.is_ready(picture) {
-    plan = plan_redraw(plan, @waiting.first_changes(sent), @area, picture, @options)
-    @area.drop_below(plan.end)
-  }
+  redraw_was_left = @area.left
+  @waiting.remove_front(plan.writes_sent)
+  @area.drop_below(plan.drawn_below)
 
-  spec taken = @waiting.groups_before(sent)
-  @waiting.remove_front(sent)
+  outcome = Outcome { backlog: u8(@waiting.size), redraw_was_left, redraw_left: @area.left }
+  @warning = @warning.after_frame(outcome, @options.patience)
+
   proof line.final_value_of_both(earlier[..taken], earlier[taken..])
   prove earlier[..taken] + earlier[taken..] == earlier and @sent_from(earlier) == earlier[..taken]
-
-  outcome = Outcome {
-    backlog: u8(@waiting.size),
-    redraw_was_left: was_left,
-    redraw_left: @area.left,
-  }
-
-  @warning = @warning.after_frame(outcome, @options.patience)
   Frame {
     commands: plan.commands,
     cycles: plan.cycles,

@@ -12,33 +12,53 @@ import ./patch { Patch, same_changes_are_equal }
 import ./redraw { Redraw }
 import ./video { Address, Picture, palette_start }
 
-// The commands for everything before `end`, and what they cost.
-pub data Plan { end: Size, commands: CommandList, cycles: Int }
+// A frame's commands, what they cost, and what they send.
+pub data Plan {
+  commands: CommandList,
+  cycles: Int,
+  writes_sent: Size,      // How many writes it takes from the front of the backlog.
+  drawn_below: Size = 0,  // It takes each of the redraw's cells that's below this address.
+}
+
+// Groups go first. A redraw waits for every one of them, so no older write can land on top of it.
+pub inline fn plan_frame(
+  waiting: Backlog,
+  area: Redraw,
+  picture: read Picture?,
+  options: Options,
+) -> Plan {
+  proved require all_fit(waiting.groups(), options)
+
+  for_groups = plan_groups(waiting, options)
+  if for_groups.writes_sent < waiting.size or not area.is_ready(picture) { return for_groups }
+  plan_redraw(for_groups, waiting.first_changes(waiting.size), area, picture, options)
+}
 
 // Takes every group if they all fit, and otherwise groups from the front, up to a point where one
-// more wouldn't fit. The plan's end is a position in the backlog.
+// more wouldn't fit.
 pub fn plan_groups(waiting: Backlog, options: Options) -> Plan {
   spec groups = waiting.groups()
 
   proved require all_fit(groups, options)
-  claim result.end <= waiting.size and waiting.is_boundary(result.end)
+  claim result.writes_sent <= waiting.size and waiting.is_boundary(result.writes_sent)
+  claim result.drawn_below == 0
   claim result.cycles == cycles_to_run(result.commands.bytes(), options.costs)
   claim result.cycles <= options.budget
-  claim (result.end == 0) == (waiting.size == 0)
-  claim if result.end < waiting.size {
+  claim (result.writes_sent == 0) == (waiting.size == 0)
+  claim if result.writes_sent < waiting.size {
     not fits(combined(groups), options)
-      and not fits(combined(groups[..waiting.groups_before(result.end) + 1]), options)
+      and not fits(combined(groups[..waiting.groups_before(result.writes_sent) + 1]), options)
   }
 
-  claim if result.end == 0 {
+  claim if result.writes_sent == 0 {
     result.commands.bytes().is_empty()
   } else {
-    result.commands == bursts.encode(waiting.first_changes(result.end), options.costs)
+    result.commands == bursts.encode(waiting.first_changes(result.writes_sent), options.costs)
   }
 
   claim every cell: Address {
     value_written(result.commands.bytes(), cell)
-      == final_value(groups[..waiting.groups_before(result.end)], cell)
+      == final_value(groups[..waiting.groups_before(result.writes_sent)], cell)
   }
 
   claim never panics
@@ -108,93 +128,94 @@ pub fn plan_groups(waiting: Backlog, options: Options) -> Plan {
     line.one_group_combined(groups[..1])
   }
 
-  Plan { end: fitting, commands: list, cycles }
+  Plan { commands: list, cycles, writes_sent: fitting }
 }
 
 // Adds a redraw's cells to the plan for some groups, whose cells are `changes`. It takes them all
 // if they fit, and otherwise goes from the lowest address up to a point where one more wouldn't
-// fit. The new plan's end is an address.
-pub fn plan_redraw(
-  groups: Plan,
+// fit.
+fn plan_redraw(
+  for_groups: Plan,
   changes: Patch,
   area: Redraw,
   picture: read Picture?,
   options: Options,
 ) -> Plan {
   proved require area.is_ready(picture), changes.size <= capacity
-  proved require groups.cycles == cycles_to_run(groups.commands.bytes(), options.costs)
-  proved require groups.cycles <= options.budget
-  claim area.start() <= result.end <= palette_start
+  proved require for_groups.cycles == cycles_to_run(for_groups.commands.bytes(), options.costs)
+  proved require for_groups.cycles <= options.budget
+  claim result.writes_sent == for_groups.writes_sent
+  claim area.start() <= result.drawn_below <= palette_start
   claim result.cycles == cycles_to_run(result.commands.bytes(), options.costs)
   claim result.cycles <= options.budget
-  claim if result.end == area.start() {
-    result.commands == groups.commands
+  claim if result.drawn_below == area.start() {
+    result.commands == for_groups.commands
   } else {
-    fits(area.laid_over(changes, result.end, picture), options)
+    fits(area.laid_over(changes, result.drawn_below, picture), options)
       and result.commands
-        == bursts.encode(area.laid_over(changes, result.end, picture), options.costs)
+        == bursts.encode(area.laid_over(changes, result.drawn_below, picture), options.costs)
   }
 
-  claim if result.end < palette_start {
-    area.has(u16(result.end))
-      and not fits(area.laid_over(changes, result.end + 1, picture), options)
+  claim if result.drawn_below < palette_start {
+    area.has(u16(result.drawn_below))
+      and not fits(area.laid_over(changes, result.drawn_below + 1, picture), options)
       and not fits(area.laid_over(changes, palette_start, picture), options)
   }
 
   claim if changes.size == 0 and cycles_for_one_cell(options.costs) <= options.budget {
-    result.end > area.start()
+    result.drawn_below > area.start()
   }
 
   claim never panics
   claim terminates
 
-  var plan = Plan { ..groups, end: area.start() }
+  var plan = Plan { ..for_groups, drawn_below: area.start() }
   var next = area.reach(changes), too_far = next + 1
 
   // More cells can cost less than a few, so the first try is with all that a frame has room for.
-  while plan.end + 1 < too_far {
+  while plan.drawn_below + 1 < too_far {
     // The bounds close in on each other.
-    invariant area.start() <= plan.end < too_far <= area.reach(changes) + 1
-    invariant if plan.end + 1 < too_far { plan.end < next < too_far }
+    invariant area.start() <= plan.drawn_below < too_far <= area.reach(changes) + 1
+    invariant if plan.drawn_below + 1 < too_far { plan.drawn_below < next < too_far }
 
     // The plan is only ever replaced by one that fits.
     invariant plan.cycles <= options.budget
       and plan.cycles == cycles_to_run(plan.commands.bytes(), options.costs)
 
-    // It holds the commands for the groups, and for the redraw's cells before its end.
-    invariant if plan.end == area.start() {
-      plan.commands == groups.commands
+    // It holds the commands for the groups, and for the redraw's cells that it takes.
+    invariant if plan.drawn_below == area.start() {
+      plan.commands == for_groups.commands
     } else {
-      fits(area.laid_over(changes, plan.end, picture), options)
+      fits(area.laid_over(changes, plan.drawn_below, picture), options)
         and plan.commands
-          == bursts.encode(area.laid_over(changes, plan.end, picture), options.costs)
+          == bursts.encode(area.laid_over(changes, plan.drawn_below, picture), options.costs)
     }
 
     // The search only narrows once it's known that the whole redraw doesn't fit.
     invariant if too_far > palette_start {
-      next == palette_start or plan.end == palette_start
+      next == palette_start or plan.drawn_below == palette_start
     } else {
       not fits(area.laid_over(changes, too_far, picture), options)
         and not fits(area.laid_over(changes, palette_start, picture), options)
     }
 
-    decreases too_far - plan.end
+    decreases too_far - plan.drawn_below
 
     commands = bursts.encode(area.laid_over(changes, next, picture), options.costs)
     cycles = commands.cycles(options.costs)
     if cycles <= options.budget {
-      plan = Plan { end: next, commands, cycles }
+      plan = Plan { commands, cycles, writes_sent: for_groups.writes_sent, drawn_below: next }
     } else {
       too_far = next
     }
 
-    next = (plan.end + too_far) / 2
+    next = (plan.drawn_below + too_far) / 2
   }
 
   // One more address makes a difference, so it's one of the redraw's cells.
-  proof if plan.end < palette_start and not area.has(u16(plan.end)) {
+  proof if plan.drawn_below < palette_start and not area.has(u16(plan.drawn_below)) {
     same_changes_are_equal(
-      area.laid_over(changes, plan.end, picture),
+      area.laid_over(changes, plan.drawn_below, picture),
       area.laid_over(changes, too_far, picture),
     )
   }

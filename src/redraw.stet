@@ -210,5 +210,6 @@ pub fn Redraw.drop_below(edit self, end: Size) {
   claim @left <= old @left and (@left < old @left) == (end > (old self).start())
   claim @tiles == old @tiles
 
+  if @left == 0 { return }
   for cell in @start()..end { @drop(u16(cell)) }
 }
