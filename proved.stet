@@ -2,10 +2,11 @@
 // number of them in any order. The package's users can't import this file.
 
 import ./src/bursts
+import ./src/commands { lone_command }
 import ./src/history {
   Accepted, Place, after_arrival, after_drawing, after_frame, explains, is_spared_from, replayed,
 }
-import ./src/limits { cycles_alone, cycles_for_one_cell }
+import ./src/limits { cycles_alone }
 import ./src/patch { Patch, overlaid }
 import ./src/video { last_value }
 import ./vblank {
@@ -301,7 +302,7 @@ pub fn Twins.redraw(edit self, rectangle: Rectangle, tiles: Tiles) {
 // The queue with redraws is asked first, since it alone may refuse a budget that's too low for any
 // write. The other then keeps its budget too.
 pub fn Twins.set_budget(edit self, budget: u32) -> (BudgetRefusal?, BudgetRefusal?) {
-  claim if budget >= cycles_for_one_cell(@busy.options.costs) {
+  claim if budget >= lone_command(@busy.options.costs).cycles {
     (result.0 is none) == (result.1 is none)
   }
 

@@ -9,9 +9,9 @@ must be proved
 
 import ./src/backlog { Backlog }
 import ./src/bursts
-import ./src/commands
+import ./src/commands { lone_command }
 import ./src/console { cycles_to_run, lone_cells_are_cheapest, value_written }
-import ./src/limits { cycles_for_one_cell, fits, says_why, why_too_large }
+import ./src/limits { fits, one_cell_fits, says_why, why_too_large }
 import ./src/line { all_fit, cell_count, combined, final_value, joined }
 import ./src/patch { Patch }
 import ./src/plans { plan_frame, plan_groups }
@@ -67,7 +67,7 @@ pub type Queue {
 }
   // No group or cell of a redraw is ever too large to send, so the queue can't get stuck.
   claim all_fit(@waiting.groups(), @options)
-  claim @area.left == 0 or cycles_for_one_cell(@options.costs) <= @options.budget
+  claim @area.left == 0 or lone_command(@options.costs).cycles <= @options.budget
   claim every pub method { @options.costs == old @options.costs }
   claim every pub method { @options.patience == old @options.patience }
   claim every pub method except [set_budget] { @options == old @options }
@@ -168,14 +168,12 @@ pub fn Queue.write(edit self, write: Write) fails Refusal {
   claim never panics
   claim terminates
 
-  run = @options.costs.horizontal_run
   proof {
-    limits.one_cell_fits(group, @options)
     line.joining_keeps_order(@groups(), group, @options)
     if fits(group, @options) { line.joining_keeps_fit(@groups(), group, @options) }
   }
 
-  if Int(run.setup) + run.per_cell <= @options.budget and @waiting.add_lone(write) {
+  if one_cell_fits(@options) and @waiting.add_single(write) {
     @area.drop(write.address)
     return
   }
@@ -226,7 +224,7 @@ pub fn Queue.write_group(edit self, writes: [Write]) fails Refusal {
 // Queues a write to each cell of a rectangle, to be sent in the cycles that the other writes leave
 // spare. It replaces a waiting redraw if it covers every cell that's left of it.
 pub fn Queue.redraw(edit self, rectangle: Rectangle, tiles: Tiles) fails RedrawRefusal {
-  spec one_cell = cycles_for_one_cell((old @options).costs)
+  spec one_cell = lone_command((old @options).costs).cycles
   spec is_covered = every cell: Address { rectangle.has(cell) or not (old @area).has(cell) }
 
   claim succeeds == (rectangle.is_empty() or (one_cell <= @options.budget and is_covered))
@@ -250,7 +248,7 @@ pub fn Queue.redraw(edit self, rectangle: Rectangle, tiles: Tiles) fails RedrawR
   claim terminates
 
   if rectangle.is_empty() { return }
-  cycles = cycles_for_one_cell(@options.costs)
+  cycles = lone_command(@options.costs).cycles
   if cycles > @options.budget { fail :over_budget(cycles) }
   if not @area.is_inside(rectangle) { fail :busy }
   if @area.left > 0 { @warning.record_replacement() }
@@ -260,7 +258,7 @@ pub fn Queue.redraw(edit self, rectangle: Rectangle, tiles: Tiles) fails RedrawR
 // Whether each thing that's waiting could still be sent with another budget.
 internal spec fn Queue.can_drain_with(self, budget: u32) -> Bool {
   all_fit(@groups(), Options { ..@options, budget })
-    and (@area.left == 0 or cycles_for_one_cell(@options.costs) <= budget)
+    and (@area.left == 0 or lone_command(@options.costs).cycles <= budget)
 }
 
 // Changes the cycles in a pause, from now on. A budget is refused if a waiting group wouldn't fit
@@ -286,7 +284,7 @@ pub fn Queue.set_budget(edit self, budget: u32) fails BudgetRefusal {
 
   // What's waiting fits the present budget, so only a lower one needs it priced.
   if budget < @options.budget {
-    for_redraw = if @area.left > 0 { cycles_for_one_cell(@options.costs) } else { 0 }
+    for_redraw = if @area.left > 0 { lone_command(@options.costs).cycles } else { 0 }
     needed = max(@waiting.costliest_group(@options.costs), for_redraw)
     if needed > budget { fail :over_budget(needed) }
   }

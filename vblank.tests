@@ -298,3 +298,9 @@ test "a queue and a frame take a few hundred bytes, however much is waiting" {
   expect size_in_bytes(queue) == 680
   expect size_in_bytes(queue.next_frame()) == 512
 }
+
+test "a game can ask which kind of command is cheapest for one cell, and what it costs" {
+  costs = Costs { vertical_run: Cost { setup: 10, per_cell: 8 } }
+  expect costs.cheapest_for_one_cell() == :vertical_run
+  expect Kind.all.map(kind => costs.for_one_cell(kind)) == [32, 34, 18, 38]
+}

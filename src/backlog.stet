@@ -207,12 +207,14 @@ fn with_older(group: Patch, older: [Entry]) -> Patch {
 
 // A shortcut for `add` with one write, which needs no patch. Returns false, and changes nothing, if
 // the write's cell is in a larger group or there's no room.
-pub fn Backlog.add_lone(edit self, write: Write) -> Bool {
-  spec lone = Patch.of([write])
+pub fn Backlog.add_single(edit self, write: Write) -> Bool {
+  spec single = Patch.of([write])
 
   claim result or identical(self, old self)
   claim every options: Options {
-    if result and fits(lone, options) { @groups() == joined((old self).groups(), lone, options) }
+    if result and fits(single, options) {
+      @groups() == joined((old self).groups(), single, options)
+    }
   }
 
   spec before = @entries[..@size]
@@ -220,12 +222,12 @@ pub fn Backlog.add_lone(edit self, write: Write) -> Bool {
     if not @is_boundary(at) or not @is_boundary(at + 1) { return false }
     if @entries[..at].any(entry => entry.address == write.address) { return false }
     @entries[at].value = write.value
-    proof lone_write_replaces(before, at, write, lone)
+    proof single_write_replaces(before, at, write, single)
   } else {
     if @size == capacity { return false }
     @entries[@size] = Entry { address: write.address, value: write.value, starts_group: true }
     @size += 1
-    proof lone_write_goes_last(before, write, lone)
+    proof single_write_goes_last(before, write, single)
   }
 
   true

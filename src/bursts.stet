@@ -5,7 +5,7 @@ must not panic
 part proofs/apart, proofs/bursts, proofs/layouts, proofs/shares
 
 import ./bitmap { Bitmap, Position, Walk, bitmap_size, count, holds, transposed }
-import ./commands { CommandList, Cost, Costs, Kind, capacity }
+import ./commands { CommandList, Cost, Costs, Kind, capacity, lone_command }
 import ./console {
   cycles_to_run, is_in_burst, least_for_one_cell, lone_cells_are_cheapest, price, value_written,
 }
@@ -285,8 +285,7 @@ inline fn split(axis: Axis, cells: Bitmap, values: Memory, costs: Costs) -> Spli
 
   run_cost = costs.of_kind(axis.run)
   fill_cost = costs.of_kind(axis.fill)
-  lone_kind = costs.cheapest_for_one_cell()
-  lone_cycles = costs.for_one_cell(lone_kind)
+  lone = lone_command(costs)
   var plan = Split {}, run = Opening {}, fill = Opening {}, following = -1
   var walk = Walk.new(cells)
   spec var start = bitmap_size
@@ -327,16 +326,16 @@ inline fn split(axis: Axis, cells: Bitmap, values: Memory, costs: Costs) -> Spli
     spec (old_run, old_fill) = (run, fill)
     run = run.with_cell_before(run_cost, is_adjacent, plan.cycles)
     fill = fill.with_cell_before(fill_cost, is_same, plan.cycles)
-    lone = Opening { cycles: plan.cycles + lone_cycles, count: 1 }
+    alone = Opening { cycles: plan.cycles + lone.cycles, count: 1 }
 
     proof neighbor_was_last(axis, cells, position, start, following)
     proof gap_visits_nothing(axis, cells, position + 1, start)
     prove extra(axis, cells, values, costs, address)
-      == Extra { run: run.cycles - plan.cycles, fill: fill.cycles - plan.cycles, lone: lone_cycles }
+      == Extra { run: run.cycles - plan.cycles, fill: fill.cycles - plan.cycles, lone: lone.cycles }
 
     // A run or a fill of one cell only wins if it's as cheap as the cheapest kind.
-    (kind, best) = if lone.cycles < min(run.cycles, fill.cycles) {
-      (lone_kind, lone)
+    (kind, best) = if alone.cycles < min(run.cycles, fill.cycles) {
+      (lone.kind, alone)
     } else if fill.cycles <= run.cycles {
       (axis.fill, fill)
     } else {

@@ -47,20 +47,37 @@ pub fn Costs.of_kind(self, kind: Kind) -> Cost {
   }
 }
 
-pub fn Costs.for_one_cell(self, kind: Kind) -> Int {
-  cost = @of_kind(kind)
-  Int(cost.setup) + cost.per_cell
+// A command is *lone* if it writes just one cell. Any kind can, whichever way the cells around it
+// go.
+pub data LoneCommand { kind: Kind, cycles: Int }
+
+pub fn LoneCommand.of(kind: Kind, costs: Costs) -> LoneCommand {
+  cost = costs.of_kind(kind)
+  LoneCommand { kind, cycles: Int(cost.setup) + cost.per_cell }
 }
 
-// Every kind of command can write a single cell, whichever way the cells around it go.
+// How a cell is sent when it goes by itself, and so what one cell costs.
+pub fn lone_command(costs: Costs) -> LoneCommand {
+  claim result.cycles == price(costs.of_kind(result.kind), 1)
+  claim result.cycles == least_for_one_cell(costs)
+
+  cheaper(
+    cheaper(LoneCommand.of(:horizontal_fill, costs), LoneCommand.of(:horizontal_run, costs)),
+    cheaper(LoneCommand.of(:vertical_fill, costs), LoneCommand.of(:vertical_run, costs)),
+  )
+}
+
+fn cheaper(a: LoneCommand, b: LoneCommand) -> LoneCommand {
+  if a.cycles <= b.cycles { a } else { b }
+}
+
+// The package doesn't use these two. They're public, so a game may.
+pub fn Costs.for_one_cell(self, kind: Kind) -> Int { LoneCommand.of(kind, self).cycles }
+
 pub fn Costs.cheapest_for_one_cell(self) -> Kind {
   claim @for_one_cell(result) == least_for_one_cell(self)
 
-  @cheaper(@cheaper(:horizontal_fill, :horizontal_run), @cheaper(:vertical_fill, :vertical_run))
-}
-
-fn Costs.cheaper(self, a: Kind, b: Kind) -> Kind {
-  if @for_one_cell(a) <= @for_one_cell(b) { a } else { b }
+  lone_command(self).kind
 }
 
 // Writes `count` cells, starting at `address` and moving by the kind's stride.

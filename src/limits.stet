@@ -3,7 +3,7 @@
 must not panic
 
 import ./bursts
-import ./commands { Costs, capacity }
+import ./commands { Costs, Kind, LoneCommand, capacity, lone_command }
 import ./console { cycles_to_run }
 import ./patch { Patch }
 import ./trend { Patience }
@@ -65,15 +65,6 @@ pub fn cycles_alone(group: Patch, costs: Costs) -> Int {
   bursts.encode(group, costs).cycles(costs)
 }
 
-// What any one cell costs alone, which is by the cheapest kind of command.
-pub fn cycles_for_one_cell(costs: Costs) -> Int {
-  claim every group: Patch {
-    if group.size == 1 { result == cycles_alone(group, costs) }
-  }
-
-  costs.for_one_cell(costs.cheapest_for_one_cell())
-}
-
 // Whether a group could be sent if it had a queue and a pause to itself.
 pub spec fn fits(group: Patch, options: Options) -> Bool {
   opaque
@@ -101,9 +92,19 @@ pub fn why_too_large(group: Patch, options: Options) -> Refusal? {
   if cycles > options.budget { :over_budget(cycles) } else { none }
 }
 
-// This is why `Queue.write` needn't encode a single write to know that it fits.
-pub proof fn one_cell_fits(group: Patch, options: Options) {
-  spec run = options.costs.horizontal_run
+// Whether a pause has the cycles for one cell. Every single write asks, so this stops at the first
+// kind of command that fits, which is quicker than finding the cheapest.
+pub fn one_cell_fits(options: Options) -> Bool {
+  spec cycles = lone_command(options.costs).cycles
 
-  claim if group.size == 1 and run.setup + run.per_cell <= options.budget { fits(group, options) }
+  claim result == (cycles <= options.budget)
+
+  // So one cell needn't be encoded, to know what it costs or whether it fits.
+  claim every group: Patch {
+    if group.size == 1 {
+      cycles_alone(group, options.costs) == cycles and fits(group, options) == result
+    }
+  }
+
+  Kind.all.any(kind => LoneCommand.of(kind, options.costs).cycles <= options.budget)
 }

@@ -4,9 +4,9 @@ must not panic
 
 import ./backlog { Backlog, next_boundary }
 import ./bursts
-import ./commands { CommandList, capacity }
+import ./commands { CommandList, capacity, lone_command }
 import ./console { cycles_to_run, value_written }
-import ./limits { Options, cycles_for_one_cell, fits }
+import ./limits { Options, fits }
 import ./line { all_fit, combined, final_value }
 import ./patch { Patch, same_changes_are_equal }
 import ./redraw { Redraw }
@@ -162,7 +162,7 @@ fn plan_redraw(
       and not fits(area.laid_over(changes, palette_start, picture), options)
   }
 
-  claim if changes.size == 0 and cycles_for_one_cell(options.costs) <= options.budget {
+  claim if changes.size == 0 and lone_command(options.costs).cycles <= options.budget {
     result.drawn_below > area.start()
   }
 

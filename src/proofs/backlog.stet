@@ -163,7 +163,7 @@ proof fn absorbs(
   splits_at(entries[end..], place - end)
 }
 
-spec fn lone_entry(write: Write) -> Entry {
+spec fn single_entry(write: Write) -> Entry {
   Entry { address: write.address, value: write.value, starts_group: true }
 }
 
@@ -173,47 +173,47 @@ spec fn is_just(group: Patch, write: Write) -> Bool {
   }
 }
 
-proof fn lone_write_goes_last(entries: [Entry], write: Write, lone: Patch) {
+proof fn single_write_goes_last(entries: [Entry], write: Write, single: Patch) {
   require is_tidy(entries),
-    is_just(lone, write),
+    is_just(single, write),
     every entry in entries { entry.address != write.address }
-  claim is_tidy(entries + [lone_entry(write)])
+  claim is_tidy(entries + [single_entry(write)])
   claim every options: Options {
-    groups_in(entries + [lone_entry(write)]) == joined(groups_in(entries), lone, options)
+    groups_in(entries + [single_entry(write)]) == joined(groups_in(entries), single, options)
   }
 
-  same_changes_are_equal(patch_of([lone_entry(write)]), lone)
-  none_overlap(entries, lone)
+  same_changes_are_equal(patch_of([single_entry(write)]), single)
+  none_overlap(entries, single)
 }
 
-proof fn lone_write_replaces(entries: [Entry], at: Int, write: Write, lone: Patch) {
-  spec after = entries[..at] + [lone_entry(write)] + entries[at + 1..]
+proof fn single_write_replaces(entries: [Entry], at: Int, write: Write, single: Patch) {
+  spec after = entries[..at] + [single_entry(write)] + entries[at + 1..]
 
-  require is_tidy(entries), is_just(lone, write)
+  require is_tidy(entries), is_just(single, write)
   require is_between_groups(entries, at), is_between_groups(entries, at + 1)
   require every i, entry in entries { (entry.address == write.address) == (i == at) }
 
   claim is_tidy(after)
   claim every options: Options {
-    if fits(lone, options) {
-      groups_in(after) == joined(groups_in(entries), lone, options)
+    if fits(single, options) {
+      groups_in(after) == joined(groups_in(entries), single, options)
     }
   }
 
-  same_changes_are_equal(patch_of([lone_entry(write)]), lone)
-  same_changes_are_equal(overlaid(patch_of(entries[at..at + 1]), lone), lone)
+  same_changes_are_equal(patch_of([single_entry(write)]), single)
+  same_changes_are_equal(overlaid(patch_of(entries[at..at + 1]), single), single)
   splits_at(entries, at)
   splits_at(entries, at + 1)
-  group_goes_between(entries[..at], [lone_entry(write)], entries[at + 1..])
-  nearest_overlap(entries, at, at, at + 1, entries.size, lone)
-  none_overlap(entries[..at], lone)
+  group_goes_between(entries[..at], [single_entry(write)], entries[at + 1..])
+  nearest_overlap(entries, at, at, at + 1, entries.size, single)
+  none_overlap(entries[..at], single)
   prove every options: Options {
-    if fits(lone, options) {
-      groups_in(after) == joined(groups_in(entries), lone, options)
+    if fits(single, options) {
+      groups_in(after) == joined(groups_in(entries), single, options)
     }
   } by {
-    absorbs(entries, at, at + 1, entries.size, lone, options)
-    prove joined(groups_in(entries[..at]), lone, options) == groups_in(entries[..at]) + [lone]
+    absorbs(entries, at, at + 1, entries.size, single, options)
+    prove joined(groups_in(entries[..at]), single, options) == groups_in(entries[..at]) + [single]
   }
 }
 
