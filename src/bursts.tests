@@ -1,6 +1,7 @@
 import random
 import ../tests/helpers/games { random_costs }
 import ../tests/helpers/drawing { Block, across, describe, down, play }
+import ./commands { Cost }
 import ./video { Write }
 
 fn encoded(writes: [Write], costs: Costs = Costs {}) -> Text {

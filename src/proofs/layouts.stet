@@ -2,16 +2,69 @@
 
 part of bursts
 
-spec fn Layout.shares(self, values: Memory, costs: Costs) -> Int {
-  range_list(0, memory_size).sum(cell => @share(values, costs, cell))
+// Whether each of a patch's cells is on one axis of the layout, and no other cell is on either.
+spec fn Layout.divides(self, patch: Patch) -> Bool {
+  count(@horizontal) + count(@vertical) == patch.size and every cell in 0..bitmap_size {
+    Int(holds(@horizontal, cell)) + Int(holds(@vertical, transposed(cell)))
+      == Int(holds(patch.by_row, cell))
+  }
 }
 
-proof fn split_is_shares(axis: Axis, cells: Bitmap, values: Memory, costs: Costs) {
-  require can_split(axis, cells)
-  claim split(axis, cells, values, costs).cycles
-    == range_list(0, memory_size).sum(cell => share(axis, cells, values, costs, cell))
+spec fn Layout.share(self, values: Memory, costs: Costs, cell: Int) -> Int {
+  share(:horizontal, @horizontal, values, costs, cell)
+    + share(:vertical, @vertical, values, costs, cell)
+}
 
-  sum_in_walk_order(axis, cells, 0, cell => share(axis, cells, values, costs, cell))
+// The sum of the shares of the cells that have this number.
+spec fn Layout.shape_cycles(
+  self,
+  values: Memory,
+  costs: Costs,
+  shapes: Shapes,
+  number: Int,
+) -> Int {
+  range_list(0, memory_size)
+    .sum(cell => if shapes[cell] == number { @share(values, costs, cell) } else { 0 })
+}
+
+// The same, for the first `count` cells of a split.
+spec fn first_shares(split: Split, count: Int, shapes: Shapes, number: Int) -> Int {
+  decreases count
+  claim 0 <= result <= max(count, 0) << 32
+
+  if not 0 < count <= capacity { return 0 }
+  is_in_shape = shapes[split.bursts[count - 1].address] == number
+  first_shares(split, count - 1, shapes, number)
+    + if is_in_shape { split.shares[count - 1] } else { 0 }
+}
+
+proof fn shares_add_up(
+  split: Split,
+  axis: Axis,
+  cells: Bitmap,
+  values: Memory,
+  costs: Costs,
+  shapes: Shapes,
+  number: Int,
+) {
+  require can_split(axis, cells), split.is_shared_out(axis, cells, values, costs, 0)
+  claim first_shares(split, split.size, shapes, number) == range_list(0, memory_size).sum(cell => {
+    if shapes[cell] == number { share(axis, cells, values, costs, cell) } else { 0 }
+  })
+
+  prove every count in 0..=split.size {
+    first_shares(split, count, shapes, number) == visited(axis, cells, 0)[..count].sum(cell => {
+      if shapes[cell] == number { share(axis, cells, values, costs, cell) } else { 0 }
+    })
+  }
+
+  sum_in_walk_order(axis, cells, 0, cell => {
+    if shapes[cell] == number { share(axis, cells, values, costs, cell) } else { 0 }
+  })
+}
+
+spec fn Layout.shares(self, values: Memory, costs: Costs) -> Int {
+  range_list(0, memory_size).sum(cell => @share(values, costs, cell))
 }
 
 proof fn cycles_are_shares(layout: Layout, patch: Patch, costs: Costs) {
@@ -26,39 +79,6 @@ proof fn cycles_are_shares(layout: Layout, patch: Patch, costs: Costs) {
 spec fn is_whole_shapes(region: [Bool], patch: Patch) -> Bool {
   region.size == memory_size and every a: Address, b: Address {
     if region[a] and touch(a, b) and holds(patch.by_row, b) { region[b] }
-  }
-}
-
-// If two sets of cells are the same in a region that no line leaves, so are their shares there.
-proof fn line_is_local(
-  axis: Axis,
-  a: Bitmap,
-  a_values: Memory,
-  b: Bitmap,
-  b_values: Memory,
-  costs: Costs,
-  region: [Bool],
-  cell: Int,
-) {
-  require region.size == memory_size, 0 <= cell < memory_size, region[cell]
-  require every at in 0..memory_size {
-    if region[at] {
-      axis.has(a, at) == axis.has(b, at) and a_values[at] == b_values[at]
-    }
-  }
-
-  require every at in 0..memory_size {
-    if region[at] and (axis.has(a, at + axis.step) or axis.has(b, at + axis.step)) {
-      region[at + axis.step]
-    }
-  }
-
-  decreases memory_size - cell
-  claim extra(axis, a, a_values, costs, cell) == extra(axis, b, b_values, costs, cell)
-
-  next = cell + axis.step
-  if axis.has(a, next) {
-    line_is_local(axis, a, a_values, b, b_values, costs, region, next)
   }
 }
 

@@ -1,10 +1,10 @@
 // A split's cycles are the sum of its cells' shares, and a cell's share depends only on the
 // unbroken line of cells that follows it.
 
-part of bursts
+part of splits
 
 // Whether this axis's bitmap has the cell at an address.
-spec fn Axis.has(self, cells: Bitmap, address: Int) -> Bool {
+pub spec fn Axis.has(self, cells: Bitmap, address: Int) -> Bool {
   0 <= address < memory_size and holds(cells, @convert(address))
 }
 
@@ -38,12 +38,12 @@ spec fn extra(axis: Axis, cells: Bitmap, values: Memory, costs: Costs, cell: Int
   }
 }
 
-spec fn share(axis: Axis, cells: Bitmap, values: Memory, costs: Costs, cell: Int) -> Int {
+pub spec fn share(axis: Axis, cells: Bitmap, values: Memory, costs: Costs, cell: Int) -> Int {
   extra(axis, cells, values, costs, cell).least()
 }
 
 // The addresses that a walk has visited once it's back at `start`, in that order.
-spec fn visited(axis: Axis, cells: Bitmap, start: Int) -> [Int] {
+pub spec fn visited(axis: Axis, cells: Bitmap, start: Int) -> [Int] {
   decreases bitmap_size - start
   claim every cell in result { 0 <= cell < memory_size }
 
@@ -64,7 +64,7 @@ proof fn gap_visits_nothing(axis: Axis, cells: Bitmap, start: Int, end: Int) {
   if start < end { gap_visits_nothing(axis, cells, start + 1, end) }
 }
 
-proof fn sum_in_walk_order(axis: Axis, cells: Bitmap, start: Int, f: fn(Int) -> Int) {
+pub proof fn sum_in_walk_order(axis: Axis, cells: Bitmap, start: Int, f: fn(Int) -> Int) {
   require can_split(axis, cells), 0 <= start <= bitmap_size
   decreases bitmap_size - start
   claim visited(axis, cells, start).sum(f) == range_list(0, memory_size).sum(cell => {
@@ -86,7 +86,7 @@ proof fn sum_in_walk_order(axis: Axis, cells: Bitmap, start: Int, f: fn(Int) -> 
 }
 
 // Whether a split has the right share for each cell from `start` on, and they add up to its cycles.
-spec fn Split.is_shared_out(
+pub spec fn Split.is_shared_out(
   self,
   axis: Axis,
   cells: Bitmap,
@@ -149,54 +149,43 @@ proof fn neighbor_was_last(
   prove axis.convert(next) == position + 1
 }
 
-spec fn Layout.share(self, values: Memory, costs: Costs, cell: Int) -> Int {
-  share(:horizontal, @horizontal, values, costs, cell)
-    + share(:vertical, @vertical, values, costs, cell)
+pub proof fn split_is_shares(axis: Axis, cells: Bitmap, values: Memory, costs: Costs) {
+  require can_split(axis, cells)
+  claim best_split(axis, cells, values, costs).cycles
+    == range_list(0, memory_size).sum(cell => share(axis, cells, values, costs, cell))
+
+  sum_in_walk_order(axis, cells, 0, cell => share(axis, cells, values, costs, cell))
 }
 
-// The sum of the shares of the cells that have this number.
-spec fn Layout.shape_cycles(
-  self,
-  values: Memory,
-  costs: Costs,
-  shapes: Shapes,
-  number: Int,
-) -> Int {
-  range_list(0, memory_size)
-    .sum(cell => if shapes[cell] == number { @share(values, costs, cell) } else { 0 })
-}
-
-// The same, for the first `count` cells of a split.
-spec fn Split.shape_cycles(self, count: Int, shapes: Shapes, number: Int) -> Int {
-  decreases count
-  claim 0 <= result <= max(count, 0) << 32
-
-  if not 0 < count <= capacity { return 0 }
-  is_in_shape = shapes[@bursts[count - 1].address] == number
-  @shape_cycles(count - 1, shapes, number) + if is_in_shape { @shares[count - 1] } else { 0 }
-}
-
-proof fn shares_add_up(
-  plan: Split,
+// If two sets of cells are the same in a region that no line leaves, so are their shares there.
+pub proof fn line_is_local(
   axis: Axis,
-  cells: Bitmap,
-  values: Memory,
+  a: Bitmap,
+  a_values: Memory,
+  b: Bitmap,
+  b_values: Memory,
   costs: Costs,
-  shapes: Shapes,
-  number: Int,
+  region: [Bool],
+  cell: Int,
 ) {
-  require can_split(axis, cells), plan.is_shared_out(axis, cells, values, costs, 0)
-  claim plan.shape_cycles(plan.size, shapes, number) == range_list(0, memory_size).sum(cell => {
-    if shapes[cell] == number { share(axis, cells, values, costs, cell) } else { 0 }
-  })
-
-  prove every count in 0..=plan.size {
-    plan.shape_cycles(count, shapes, number) == visited(axis, cells, 0)[..count].sum(cell => {
-      if shapes[cell] == number { share(axis, cells, values, costs, cell) } else { 0 }
-    })
+  require region.size == memory_size, 0 <= cell < memory_size, region[cell]
+  require every at in 0..memory_size {
+    if region[at] {
+      axis.has(a, at) == axis.has(b, at) and a_values[at] == b_values[at]
+    }
   }
 
-  sum_in_walk_order(axis, cells, 0, cell => {
-    if shapes[cell] == number { share(axis, cells, values, costs, cell) } else { 0 }
-  })
+  require every at in 0..memory_size {
+    if region[at] and (axis.has(a, at + axis.step) or axis.has(b, at + axis.step)) {
+      region[at + axis.step]
+    }
+  }
+
+  decreases memory_size - cell
+  claim extra(axis, a, a_values, costs, cell) == extra(axis, b, b_values, costs, cell)
+
+  next = cell + axis.step
+  if axis.has(a, next) {
+    line_is_local(axis, a, a_values, b, b_values, costs, region, next)
+  }
 }

@@ -1,16 +1,8 @@
-// Why the encoder's commands write exactly a patch's cells, at the price that it worked out.
+// Why a split's commands write exactly its cells, at the price that it worked out.
 
-part of bursts
+part of splits
 
-// Whether each of a patch's cells is on one axis of the layout, and no other cell is on either.
-spec fn Layout.divides(self, patch: Patch) -> Bool {
-  count(@horizontal) + count(@vertical) == patch.size and every cell in 0..bitmap_size {
-    Int(holds(@horizontal, cell)) + Int(holds(@vertical, transposed(cell)))
-      == Int(holds(patch.by_row, cell))
-  }
-}
-
-spec fn can_split(axis: Axis, cells: Bitmap) -> Bool {
+pub spec fn can_split(axis: Axis, cells: Bitmap) -> Bool {
   count(cells) <= capacity
     and every cell in memory_size..bitmap_size { not holds(cells, axis.convert(cell)) }
 }
