@@ -5,7 +5,7 @@ must not panic
 part proofs/shares, proofs/splits
 
 import ./bitmap { Bitmap, Position, Walk, bitmap_size, count, holds, transposed }
-import ./commands { CommandList, Cost, Costs, Kind, capacity, lone_command }
+import ./commands { CommandList, Cost, Costs, Kind, LoneCommand, capacity, lone_command }
 import ./console {
   cycles_to_run, is_in_burst, least_for_one_cell, lone_cells_are_cheapest, price, value_written,
 }
@@ -34,6 +34,17 @@ pub data Split {
   size: Size = 0,
   cycles: Int = 0,
 } where size <= capacity
+
+// Adds the best burst for a new first cell. `cycles` is what all the cells cost with it.
+fn Split.push(edit self, burst: Burst, cycles: Int) {
+  proved require @size < capacity, 0 <= @cycles <= cycles, cycles - @cycles < 1 << 32
+  claim @bursts[..@size] == (old self).bursts[..old @size] + [burst]
+
+  @bursts[@size] = burst
+  @shares[@size] = u32(cycles - @cycles)
+  @size += 1
+  @cycles = cycles
+}
 
 // Finds the cheapest way to split cells into runs and fills along one axis, where a cell that goes
 // by itself may take a command of either axis. It works back from the last cell.
@@ -88,50 +99,37 @@ pub inline fn best_split(axis: Axis, cells: Bitmap, values: Memory, costs: Costs
     )
     decreases walk.left()
 
-    address = axis.convert(position)
+    spec (later, old_run, old_fill) = (split.bursts[..split.size], run, fill)
     proof stays_in_memory(axis, cells, position)
+
+    // The cell opens a run or a fill, or goes by itself.
+    address = axis.convert(position)
     is_adjacent = address + axis.step == following
     is_same = is_adjacent and values[address] == values[following]
-    spec later = split.bursts[..split.size]
-    spec (old_run, old_fill) = (run, fill)
     run = run.with_cell_before(run_cost, is_adjacent, split.cycles)
     fill = fill.with_cell_before(fill_cost, is_same, split.cycles)
-    alone = Opening { cycles: split.cycles + lone.cycles, count: 1 }
-
-    proof neighbor_was_last(axis, cells, position, start, following)
-    proof gap_visits_nothing(axis, cells, position + 1, start)
-    prove extra(axis, cells, values, costs, address) == Extra {
-      run: run.cycles - split.cycles,
-      fill: fill.cycles - split.cycles,
-      lone: lone.cycles,
-    }
-
-    // A run or a fill of one cell only wins if it's as cheap as the cheapest kind.
-    (kind, best) = if alone.cycles < min(run.cycles, fill.cycles) {
-      (lone.kind, alone)
-    } else if fill.cycles <= run.cycles {
-      (axis.fill, fill)
-    } else {
-      (axis.run, run)
-    }
-
-    split.shares[split.size] = u32(best.cycles - split.cycles)
-    split.cycles = best.cycles
+    (kind, best) = cheapest_opening(axis, run, fill, lone, split.cycles)
     burst = Burst { kind, address: u16(address), count: u8(best.count) }
+
     proof {
+      // That adds the cell's share to the cycles.
+      neighbor_was_last(axis, cells, position, start, following)
+      gap_visits_nothing(axis, cells, position + 1, start)
+      prove extra(axis, cells, values, costs, address) == Extra {
+        run: run.cycles - split.cycles,
+        fill: fill.cycles - split.cycles,
+        lone: lone.cycles,
+      }
+
+      // The burst and both openings write just the cells so far.
       opening_grows(old_run, run, axis.run, is_adjacent, address, following, later, values, costs)
       opening_grows(old_fill, fill, axis.fill, is_same, address, following, later, values, costs)
       burst_is_pushed(best, burst, later, values, costs)
-    }
-
-    split.bursts[split.size] = burst
-    split.size += 1
-    prove split.bursts[..split.size] == later + [burst]
-    proof {
       opening_is_kept(run, axis.run, burst, later, values, costs)
       opening_is_kept(fill, axis.fill, burst, later, values, costs)
     }
 
+    split.push(burst, best.cycles)
     following = address
     spec start = position
   }
@@ -157,6 +155,23 @@ fn Opening.with_cell_before(self, cost: Cost, can_join: Bool, best_rest: Int) ->
   }
 }
 
+// Chooses a new first cell's command. A run or a fill of one cell only wins if it's as cheap as the
+// lone command.
+fn cheapest_opening(
+  axis: Axis,
+  run: Opening,
+  fill: Opening,
+  lone: LoneCommand,
+  best_rest: Int,
+) -> (Kind, Opening) {
+  proved require 0 <= best_rest <= capacity << 17, 0 <= lone.cycles < 1 << 17
+
+  alone = Opening { cycles: best_rest + lone.cycles, count: 1 }
+  if alone.cycles < min(run.cycles, fill.cycles) { return (lone.kind, alone) }
+  if fill.cycles <= run.cycles { (axis.fill, fill) } else { (axis.run, run) }
+}
+
+// Adds the commands for the bursts that are taken from a split.
 pub fn add_bursts(edit list: CommandList, split: Split, values: Memory) {
   spec before = (old list).bytes()
   spec stack = split.bursts[..split.size]
