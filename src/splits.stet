@@ -36,7 +36,7 @@ pub data Split {
 } where size <= capacity
 
 // Adds the best burst for a new first cell. `cycles` is what all the cells cost with it.
-fn Split.push(edit self, burst: Burst, cycles: Int) {
+inline fn Split.push(edit self, burst: Burst, cycles: Int) {
   proved require @size < capacity, 0 <= @cycles <= cycles, cycles - @cycles < 1 << 32
   claim @bursts[..@size] == (old self).bursts[..old @size] + [burst]
 
@@ -157,7 +157,7 @@ fn Opening.with_cell_before(self, cost: Cost, can_join: Bool, best_rest: Int) ->
 
 // Chooses a new first cell's command. A run or a fill of one cell only wins if it's as cheap as the
 // lone command.
-fn cheapest_opening(
+inline fn cheapest_opening(
   axis: Axis,
   run: Opening,
   fill: Opening,
