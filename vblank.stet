@@ -375,6 +375,7 @@ pub fn Queue.next_frame(edit self, picture: read Picture? = none) -> Frame {
     },
     @options.patience,
   )
+  claim @warning.growth.follows(old @warning.growth, result.backlog, @options.patience)
   claim result.is_falling_behind == @warning.is_on(@options.patience)
   claim if @is_drained() { not result.is_falling_behind }
 

@@ -5,7 +5,7 @@ must not panic
 import ./backlog { Backlog, next_boundary }
 import ./bursts
 import ./commands { CommandList, capacity, lone_command }
-import ./console { cycles_to_run, value_written }
+import ./console { cycles_to_run, lone_cells_are_cheapest, value_written }
 import ./limits { Options, fits }
 import ./line { all_fit, combined, final_value }
 import ./patch { Patch, same_changes_are_equal }
@@ -44,6 +44,7 @@ pub fn plan_groups(waiting: Backlog, options: Options) -> Plan {
   claim result.drawn_below == 0
   claim result.cycles == cycles_to_run(result.commands.bytes(), options.costs)
   claim result.cycles <= options.budget
+  claim lone_cells_are_cheapest(result.commands.bytes(), options.costs)
   claim (result.writes_sent == 0) == (waiting.size == 0)
   claim if result.writes_sent < waiting.size {
     not fits(combined(groups), options)
@@ -144,10 +145,12 @@ fn plan_redraw(
   proved require area.is_ready(picture), changes.size <= capacity
   proved require for_groups.cycles == cycles_to_run(for_groups.commands.bytes(), options.costs)
   proved require for_groups.cycles <= options.budget
+  proved require lone_cells_are_cheapest(for_groups.commands.bytes(), options.costs)
   claim result.writes_sent == for_groups.writes_sent
   claim area.start() <= result.drawn_below <= palette_start
   claim result.cycles == cycles_to_run(result.commands.bytes(), options.costs)
   claim result.cycles <= options.budget
+  claim lone_cells_are_cheapest(result.commands.bytes(), options.costs)
   claim if result.drawn_below == area.start() {
     result.commands == for_groups.commands
   } else {

@@ -38,7 +38,6 @@ pub data Split {
 // Adds the best burst for a new first cell. `cycles` is what all the cells cost with it.
 inline fn Split.push(edit self, burst: Burst, cycles: Int) {
   proved require @size < capacity, 0 <= @cycles <= cycles, cycles - @cycles < 1 << 32
-  claim @bursts[..@size] == (old self).bursts[..old @size] + [burst]
 
   @bursts[@size] = burst
   @shares[@size] = u32(cycles - @cycles)
@@ -130,6 +129,7 @@ pub inline fn best_split(axis: Axis, cells: Bitmap, values: Memory, costs: Costs
     }
 
     split.push(burst, best.cycles)
+    prove split.bursts[..split.size] == later + [burst]
     following = address
     spec start = position
   }
