@@ -124,12 +124,9 @@ pub inline fn best_split(axis: Axis, cells: Bitmap, values: Memory, costs: Costs
       opening_grows(old_run, run, axis.run, is_adjacent, address, following, later, values, costs)
       opening_grows(old_fill, fill, axis.fill, is_same, address, following, later, values, costs)
       burst_is_pushed(best, burst, later, values, costs)
-      opening_is_kept(run, axis.run, burst, later, values, costs)
-      opening_is_kept(fill, axis.fill, burst, later, values, costs)
     }
 
     split.push(burst, best.cycles)
-    prove split.bursts[..split.size] == later + [burst]
     following = address
     spec start = position
   }

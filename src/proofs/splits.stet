@@ -158,19 +158,3 @@ proof fn burst_is_pushed(
     covers(stack + [burst], cell) == (cell == burst.address or covers(stack, cell))
   }
 }
-
-proof fn opening_is_kept(
-  opening: Opening,
-  kind: Kind,
-  burst: Burst,
-  stack: [Burst],
-  values: Memory,
-  costs: Costs,
-) {
-  require opening.extends(kind, burst.address, stack, values, costs)
-  require every cell: Address {
-    covers(stack + [burst], cell) == (cell == burst.address or covers(stack, cell))
-  }
-
-  claim opening.opens(kind, burst.address, stack + [burst], values, costs)
-}
