@@ -72,7 +72,7 @@ fn main() {
     queue.next_frame().commands.apply(edit memory)
   }
 
-  Console.print("start the sound")
+  Console.print("start the sound")  // start the sound
 }
 ```
 
