@@ -1,10 +1,10 @@
 # vblank
 
-A tiny queue for an invented console, whose video memory can only change in a short pause after each picture. Write tiles and colors whenever you like. The queue drops writes that are superseded, joins neighbors into runs and fills, and gives you the commands that fit in the next pause. It carries the rest over, and warns if the backlog keeps growing. A screen clear or a level load is one call, and is drawn in the cycles that the other writes leave spare.
+This package is for games on an invented console, whose video memory can only change in a short pause after each picture. That memory is made of *cells*, each of which holds a tile or a color. You write to them through a queue whenever you like. In each pause, the queue gives you a *frame*, which is a list of cheap commands that fit in the pause's *budget* of cycles. It carries the other writes over as its *backlog*, and warns you if the game is falling behind.
 
-## Using it
+## Sending writes
 
-Add this folder to your project with `stet add DIR homebrew/vblank`.
+Add this folder to your project with `stet add DIR homebrew/vblank`. Then make your writes, and run one frame in each pause. Writes that have to appear together go in a *group*.
 
 ```stet
 import homebrew/vblank { Memory, Queue, Write, memory_size }
@@ -28,7 +28,11 @@ fn main() {
 }
 ```
 
-To load a level while the score changes, ask for a redraw once, and lend the picture at each pause:
+**Run every frame, in order, and let nothing else write to video memory.** The queue forgets what it has returned.
+
+## Loading a level
+
+A *redraw* covers a rectangle of the map in one call, and is sent in the cycles that your other writes leave spare.
 
 ```stet
 import homebrew/vblank { Memory, Picture, Queue, Write, memory_size, whole_map }
@@ -51,9 +55,13 @@ fn main() {
 }
 ```
 
-**Fade in once the queue is drained,** and that frame's commands have run. A `redraw_left` of 0 isn't enough, since the writes that took cells out of the redraw may still be waiting, and those cells then show the old level. If your own writes keep the queue from draining, hold them back until it has.
+The queue doesn't keep the picture. **Pass it to every `next_frame`, and leave it unchanged until the redraw is done.**
 
-The budget can change at any time, with writes or a redraw waiting. Raising it always works. Lowering it is refused while something that's waiting wouldn't fit:
+**Fade in once the queue is drained,** which means that nothing is waiting, and only after that frame's commands have run. A `redraw_left` of 0 isn't enough, since the writes that took cells out of the redraw may still be waiting, and those cells then show the old level. If your own writes keep the queue from draining, hold them back until it has.
+
+## Changing the budget
+
+You can raise the budget at any time. To lower it, you may have to wait until a large group has been sent.
 
 ```stet
 import homebrew/vblank { Memory, Queue, Write, memory_size }
@@ -76,33 +84,29 @@ fn main() {
 }
 ```
 
-The demo plays a short scene, and prints its commands and screens:
+**Don't shorten the pause until the lower budget is accepted.** A game that keeps writing can be refused after every frame, since waiting groups can grow up to the budget in force. Calling `set_budget(u32(cycles))` in the meantime stops them from growing, but the sure way is to hold your writes back.
+
+To see a longer scene, with its commands and screens, run the demo:
 
     stet build demo/main.stet -o tmp/demo && tmp/demo
 
+## The calls
+
 | Call | What it does |
 |-|-|
-| `Queue.new(Options { budget, costs, patience })` | Makes a queue. Each option has a default: 600 cycles, the costs below, and 4. |
-| `set_budget(cycles)` | Changes the budget until the next change. `options.budget` shows the one in force. |
-| `write(write)` | Queues one write. |
-| `write_group(writes)` | Queues writes that are never split between frames. A later write or redraw may cover some of them, even in the frame that sends them. |
-| `backlog()` | Counts the writes that are waiting. A queue holds 120. |
-| `redraw(Rectangle { column, row, width, height }, tiles)` | Queues a part of the map, or `whole_map`. The tiles are `:tile(n)` or `:picture`. |
-| `redraw_left()`, `is_drained()` | Count the redraw's waiting cells, or say whether that and the backlog are both 0. |
-| `next_frame()`, `next_frame(picture)` | Return the next pause's `commands`, with `cycles`, `backlog`, `redraw_left` and `is_falling_behind`. |
-| `commands.bytes()`, `.iter()`, `.apply(edit memory)` | Give the packed list, decode it, or run it. |
+| `Queue.new(Options { budget, costs, patience })` | Makes a queue. The defaults are 600 cycles, the costs below, and a patience of 4, which sets how soon it warns. |
+| `write(write)`, `write_group(writes)` | Queue one write or a group, or fail with a `Refusal`. |
+| `redraw(Rectangle { column, row, width, height }, tiles)` | Queues a redraw of `:tile(n)` or `:picture`, or fails with a `RedrawRefusal`. |
+| `set_budget(cycles)` | Changes `options.budget`, or fails with a `BudgetRefusal`. |
+| `backlog()`, `redraw_left()`, `is_drained()` | Count the waiting writes, count the redraw's waiting cells, or say whether both are 0. |
+| `next_frame()`, `next_frame(picture)` | Return the next pause's `commands` and their exact `cycles`, with `backlog`, `redraw_left` and `is_falling_behind`. |
+| `commands.bytes()`, `.iter()`, `.apply(edit memory)` | Give the packed list, decode it, or run it as the console would. |
 
-A write or a group can fail with a `Refusal`. After `:full`, try again once a frame has made room. `:over_budget(cycles)` means that the group will never be accepted with this budget, and `:over_capacity(cells)` with any, so split it.
-
-A redraw can fail with a `RedrawRefusal`. `:over_budget(cycles)` means that even one cell is too much for a pause. One redraw waits at a time, and `:busy` means that the new rectangle doesn't cover every cell that's left of it. If it does, the new redraw replaces it, and starts again from its own first cell. So asking before every frame may never draw the rest, and gets a warning. An empty rectangle is accepted, and does nothing.
-
-A change of budget can fail with a `BudgetRefusal`. `:over_budget(cycles)` means that a waiting group, or one cell of a waiting redraw, needs more than the new budget, and gives the lowest budget that would be accepted. **The old budget then stays in force,** so don't shorten the pause yet. Try again after a frame. Groups that have merged count as one, and go on merging up to the budget in force, so a game that keeps writing can be refused after every frame. Calling `set_budget(u32(cycles))` in the meantime stops them from growing. The sure way is to hold your writes back until the change is accepted.
-
-The queue doesn't keep the picture. Leave it unchanged until the redraw is done, and pass it to every `next_frame`. **A frame that isn't lent the picture sends none of that redraw,** and can be stalled.
+A column, row, palette slot, address or patience that's out of range panics in your own code, where it's passed, and so does a rectangle that runs off the map. Test a doubtful one with `Column.of(x)`, `Row.of(y)` or `PaletteSlot.of(n)`.
 
 ## The console
 
-Video memory is 992 bytes: a map of 32 by 30 tiles, row by row, and then 32 palette colors. In hex, a command is `KA AA NN` and then its values, where K is the kind, AAA is the first address and NN is the number of cells.
+Video memory is 992 cells of one byte. They are a map of 32 by 30 tiles, row by row, and then 32 palette colors. In hex, a command is `KA AA NN` and then its values, where K is the kind, AAA is the first address and NN is the number of cells.
 
 | K | Kind | Address step | Values | Default cycles |
 |-|-|-|-|-|
@@ -113,66 +117,83 @@ Video memory is 992 bytes: a map of 32 by 30 tiles, row by row, and then 32 pale
 
 A command may carry on into the next row, or from the map into the palette. To change a cost, pass `Costs { vertical_run: Cost { setup: 40, per_cell: 10 } }`.
 
-## How it decides
+## The rules
 
-- **What's sent.** A frame has everything, if that fits. Otherwise it has groups from the front of the queue, up to a point where one more wouldn't fit.
-- **What's dropped.** A new group merges with the last waiting group that it shares a cell with, and takes its place in line, so it can appear before writes that were made in between. It goes on toward the front in the same way, until a merge would be too large. Then both are kept whole, and so is every group further ahead, even one that's wholly superseded. A frame never writes a cell twice.
-- **How long a write waits.** At most one frame for each group that's waiting once it's accepted, counting its own. That's never more than `backlog()` frames, or 120. It's usually far fewer, but don't count on that: a later group can merge with one that's ahead, and so take up a pause that the write would have shared.
-- **How it's joined.** Two cells touch if their addresses differ by 1 or by 32. So the end of a row touches the start of the next, and the map touches the palette, but cells that meet only at a corner don't touch. A *shape* is all the cells that are linked by touching. For each shape, the queue tries all rows, all columns, and each cell along its longer line. For choosing that line, a horizontal one stops at the end of its row, though commands and shapes carry on. In any layout, a command that writes just one cell is of the cheapest kind for one cell, on either axis. At that price, it finds the best split of each into runs and fills, and takes the cheapest.
-- **What it costs.** A set of cells costs the sum of what its shapes cost alone. That price decides whether a group is accepted, the number in `:over_budget`, whether groups merge, and what a frame sends. One connected shape can still be priced above its cheapest possible commands, and be refused for that. A 7 by 7 block of vertical stripes and a 10-letter label cost 538 cycles if they don't touch, but are refused at 640 if the label carries on from the block's last row.
-- **When a redraw is sent.** It counts as single writes, all made when it's accepted, but takes none of the 120 places. Earlier writes stay in line, and a later accepted write takes its cell out of the redraw. A frame that carries no group over adds the redraw's cells, lowest address first: all if they fit, or else up to a point where one more wouldn't. They're joined and priced with the groups' cells, and together must fit the budget and be at most 120. A cell that both write gets the redraw's tile.
-- **When the budget changes.** Later frames are planned with it, and later writes, groups and redraws are accepted, refused and merged by it. The change itself sends nothing, and what's waiting keeps its place and isn't merged afresh. The counts toward the warning carry on.
-- **When it warns of a stalled redraw.** A frame is *stalled* if it sends none of a waiting redraw, and carries over at least as many writes as the frame before. Stalled frames count until a frame sends some of a redraw, or finds none waiting. Frames warn while that count is at least `patience`, even with a backlog of 0.
-- **When it warns of restarts.** A frame is a *restart* if, since the frame before, an accepted redraw has replaced one that still had cells left. Several replacements before one frame count once, and a refused or empty redraw replaces nothing. Restarts count until a frame leaves no cells of a redraw, which clears the count even if it's a restart itself. Any other frame warns if the count, with that frame included, is at least `patience`. This count is separate from that of stalled frames.
-- **When it warns of writes.** A frame starts the warning if it adds to one of these counts, and that count is then at least `patience`. The warning lasts until the backlog is down to half its peak.
-  - *Rises:* frames that carried over more than the one before. Each counts until the backlog is back down to where that rise started.
-  - *Full frames:* frames in which a write was refused as `:full`. They count until a frame empties the queue.
-  - *New peaks* of the backlog, with a full frame taken as one. They count until the backlog is down to half its peak.
+Each rule is proved, unless it's marked *(only tested)*.
 
-## Size and speed
+### Writes and groups
 
-A queue is 680 bytes and a frame is 512. A call also uses up to about 16 KB of stack, by the compiler's estimate. On one x86-64 core, the best times in bench/main.stet are about 23 ns for a single write, 2.2 µs to write and send an ordinary frame, and 16 µs to pick a frame from a full queue. With 120 scattered cells, it takes 4.2 µs to price and queue them as one group, and 11 µs to pick a frame from them as single writes.
+- **Order.** If you stop writing, and lend any picture that's needed, the queue drains. Video memory is then what it would be if you had made every accepted write and redraw in order.
+- **Groups.** A group is never split between frames, though a later write or redraw may cover part of it, even in the same frame. A single write is a group of one, and a queue holds 120 writes in all.
+- **Merging.** A new group *merges* with the last waiting group that it shares a cell with, which drops the superseded writes. The two become one group in the older one's place, so a write can appear before others that were made earlier. Merging goes on toward the front of the line until the result would be over 120 cells or over the budget. The groups from there forward are kept whole, even if they're superseded.
+- **Refusals.** A group is refused as `:over_capacity(cells)` if it has over 120 cells, or as `:over_budget(cycles)` if it costs more than the budget, so split it. It's refused as `:full` if more than 120 writes would be waiting after merging, so try again after a frame. Any other group is accepted, and a refusal leaves what's waiting as it was.
+- **Frames.** A frame never costs more than the budget in force. It sends every waiting group if they fit, and otherwise at least one from the front, up to a point where one more wouldn't fit. It writes no other cells, apart from a redraw's. It never writes a cell twice *(only tested)*.
+- **Waiting.** An accepted group waits at most one frame for each group that's then in line, counting itself. That's never more than `backlog()` frames. Don't count on fewer, since later writes can make the groups ahead of it larger.
 
-While a level loads, it takes 19 µs to write a score and plan the frame, or 27 µs if the redraw is four columns wide. Asking to redraw the whole map takes 0.4 µs.
+### Redraws
 
-Raising the budget takes a few nanoseconds. Lowering it prices each waiting group, which for 120 single writes takes up to twice as long as picking a frame from a full queue.
+- **Asking.** One redraw waits at a time. A new one replaces it, and starts from its own first cell, if it covers every cell that's left. Otherwise it's refused as `:busy`. It's refused as `:over_budget(cycles)` if even one cell costs more than the budget. A refused or empty redraw changes nothing.
+- **Other writes.** A redraw counts as single writes, all made when it's accepted, but takes none of the 120 places. Earlier writes stay in line, and a later accepted write takes its cell out of the redraw. With the same budgets, each write is accepted, and leaves the queue, just when it would with no redraw.
+- **Sending.** A frame that carries no group over adds the redraw's cells, lowest address first, and prices them together with its groups. It adds them all if they fit, and otherwise stops at a point where one more would take the frame over the budget or over 120 cells. If no writes were waiting, it sends at least one. It sends none if it isn't lent a picture that it needs.
 
-## What's proved
+### The budget
 
-These hold with any budget and costs, after any calls in any order, including changes of budget. The claims about one call are in vblank.stet and src/bursts.stet, and those about several calls or a whole game are in proved.stet.
+- **Refusals.** A budget is refused only when a waiting group, or one cell of a waiting redraw, costs more than that by itself. The old budget then stays in force, and `:over_budget(cycles)` gives the lowest that would be accepted.
+- **Effects.** An accepted budget applies to every later call, and changes nothing else.
 
-- **Budget.** A frame's commands never cost more than the budget that's in force when it's planned, and `frame.cycles` is their exact cost.
-- **Changing the budget.** A change is refused only if a waiting group, or one cell of a waiting redraw, costs more by itself than the new budget, and then it always is. Groups that have merged count as one. A refusal gives the lowest budget that would be accepted, and changes nothing. An accepted change alters only the budget, and no other call alters the options.
-- **Groups.** No group is split between frames, even after merging. After every frame, video memory is what you'd get by making some of the accepted groups and redraw cells, in the order that they were accepted, with each group whole. A later write or redraw can still cover part of a group, even in the frame that sends it.
-- **Order.** If you stop writing, and lend any picture that's needed, the queue drains. Video memory then equals the result of making every accepted write and redraw in order.
-- **Fading in.** The condition in the example above holds only when no write or redraw is waiting for any cell, and always does once the queue is drained. test/fade_in.sh reads it from this page, and proves that.
-- **Waiting.** Once a group is accepted, it's sent within one frame for each group that's then in line, whatever is written later. That's at most `backlog()` frames, and at most 120.
-- **Frames.** A frame takes whole groups from the front: all of them if they fit, and otherwise at least one, up to a point where one more wouldn't fit. If no group is left waiting, it adds a redraw's cells as "When a redraw is sent" describes. Its commands write just those cells, and are empty if nothing was waiting. `frame.backlog` and `frame.redraw_left` count the writes and cells that are left.
-- **Refusals.** A write or a group is refused if it has over 120 cells, if the commands chosen for it are over the budget, or if there's no room for it after merging. Otherwise it's accepted. A refusal gives the right reason and number, and leaves the waiting writes as they were. `:full` never happens while the backlog and the group's cells add up to 120 or less.
-- **Redraws.** A redraw is accepted or refused as "Using it" describes, with the right reason and number. A refused or empty one changes nothing. An accepted write or group takes just its own cells out of a redraw, and a refused one takes none. A frame that starts with no writes waiting sends at least one of the redraw's cells, unless it needs a picture that isn't lent. Then it sends none.
-- **Redraws hold nothing up.** With the same budgets, each write is accepted or refused, and leaves the queue, just as it would with no redraw. A frame that sends none of a redraw has the same bytes as it would with no redraw. A redraw only blocks a change of budget that's too low for one cell.
-- **Commands.** They're whole, stay inside video memory, and never cost more than a `horizontal_run` for each cell would. One that writes a single cell costs just what the cheapest kind would. `apply` and `iter` read them as the console does.
-- **Prices.** Two sets of cells that don't touch cost together exactly the sum of what they cost apart. Choosing a layout for each shape never costs more than using any one of the three layouts for them all.
-- **When it must warn.** "How it decides" says what rises, full frames, stalled frames and restarts are, and how long each counts. A rise warns once `patience` rises count, and a full frame warns once `patience` full frames count. So a backlog that keeps growing gets a warning, however slowly or unevenly it grows. Every frame warns while `patience` stalled frames count, or `patience` restarts. So if you keep restarting a redraw before it finishes, you're warned, however seldom you restart it. A frame always warns once `patience` times 960 cells have been redrawn, with some still waiting all the while.
-- **When it mustn't warn.** Apart from stalled frames and restarts, a warning takes at least `patience` frames that rose or were full, since a frame last left a backlog of 0. If you lend any picture that's needed, a frame is only stalled if your writes have changed the backlog since the frame before. So with a patience of 2 or more, one burst of writes to a drained queue never warns by itself.
-- **Safety.** No call panics or runs forever, given arguments of the right types. The compiler also checks that a queue never uses the heap.
+### What writes cost
+
+- **Shapes.** Two cells *touch* if their addresses differ by 1 or by 32, and a *shape* is all the cells that are linked by touching. A set of cells costs the sum of what its shapes cost alone.
+- **Layouts.** Each shape gets the cheapest of three layouts. They are all rows, all columns, and each cell along its longer line, where a horizontal line stops at the end of its row *(only tested)*. Each layout is split into runs and fills in the best way *(only tested)*.
+- **Single cells.** A command that writes one cell is always of the cheapest kind for that. A set of cells never costs more than a `horizontal_run` for each would.
+
+Other commands might be cheaper still, so **a group can be refused though it could fit in a pause.** For example, a 7 by 7 block of vertical stripes and a 10-letter label cost 538 cycles apart, but 640 if the label carries on from the block's last row.
+
+### The warning
+
+The queue counts five kinds of frame, each by itself.
+
+| Kind | A frame is one if | It counts until |
+|-|-|-|
+| Rise | It carries over more writes than the frame before. | The backlog is back down to where that rise started. |
+| Full frame | A write was refused as `:full` since the frame before. | A frame leaves a backlog of 0. |
+| New peak *(only tested)* | It's a full frame, or its backlog is higher than any since this count was cleared. | The backlog is down to half its peak. |
+| Stalled frame | It sends none of a waiting redraw, and carries over at least as many writes as the frame before. | A frame sends some of a redraw, or finds none waiting. |
+| Restart | A redraw has replaced an unfinished one since the frame before. | A frame leaves no cells of a redraw. |
+
+- **Writes.** A frame sets `is_falling_behind` if it adds to one of the first three counts, and that count is then at least `patience`. The warning lasts until the backlog is down to half its peak *(only tested)*.
+- **Redraws.** Every frame sets it while either of the last two counts is at least `patience`. So you're always warned once `patience` times 960 cells have been redrawn, with some still waiting all the while.
+- **False alarms.** Apart from those last two counts, a warning takes at least `patience` rises or full frames since a frame last left a backlog of 0. With a patience of 2 or more, one burst of writes to a drained queue never warns by itself.
 
 **While you keep writing or redrawing, only an accepted group has a limit on its wait.** A redraw may never finish, a lower budget may never be accepted, and a group that's refused as `:full` may never find room. The warning doesn't always tell you. It ignores refused budgets, and writes that are refused when the next frame empties the queue.
 
-The proofs stop at src/console.stet, which says what the console does with a list's bytes and what it charges. They also assume that you run every frame, in order, that nothing else writes to video memory, and that a picture that you lend is the redraw's own, unchanged.
+## What's proved, and what's only tested
 
-## What's only tested
+The proofs cover any budget and costs, and any calls in any order. Besides the rules, they show that commands are whole and stay inside video memory, that no call panics or runs forever, and that a queue never uses the heap. The claims about one call are in vblank.stet and src/, and those about a whole game are in proved.stet. test/fade_in.sh reads the condition for fading in from this page, and proves that it holds once the queue is drained, and never while anything is waiting for a cell.
 
-- **That one shape's commands are cheap:** that the three layouts are the ones described above, and that each one's split into runs and fills is the best. So "too large" is proved only in terms of the commands that were chosen, and a group can be refused that other commands would fit in a pause.
-- **That a frame never writes a cell twice.**
-- **The rest of the warning:** counting new peaks, and that it lasts until half the peak and then ends.
-- **The sizes** of a queue and a frame, **the addresses** that `Write.tile` and `Write.color` give, and which cells a `Rectangle` covers, if any.
-- **That `stet add` reports no guard or loop** that isn't proved (test/importer.sh).
+The proofs stop at src/console.stet, which says what the console does with a list's bytes and what it charges. They assume that you follow the advice above on running frames and lending the picture.
 
-Generated games also check the proved rules again, by running each frame's bytes on a separate, plain console. Those in tests/rules.tests watch the screen, and those in tests/model.tests compare the queue with a plain list of groups and redraw cells, and with a queue that's given no redraws. Generated sets of cells in src/bursts.tests are priced against a plain version. Nothing checks the timings or the use of the stack.
+Besides the marked rules, these are only tested:
 
-## What's checked at run time
+- The examples and prices on this page are right, and so are the sizes of a queue and a frame.
+- `Write.tile`, `Write.color` and a `Rectangle` name the right cells.
+- `stet add` reports no guard or loop that isn't proved.
 
-A column, row, palette slot, address or patience that's out of range panics in your own code, where it's passed, and so does a rectangle that runs off the map. Test one that may be off the map with `Column.of(x)`, `Row.of(y)` or `PaletteSlot.of(n)`.
+Generated games also check the rules again, on a separate, plain console and against a plain list of groups. Nothing checks the timings or the use of the stack.
 
-Some of the package's indexes and sums keep their checks, though its proofs show that they never fail. A program that says `must not panic` isn't given those proofs, and is refused. Put `claim never panics` on your function that uses the queue instead, which does use them.
+A program that says `must not panic` isn't given the package's proofs, and is refused. Put `claim never panics` on your function that uses the queue instead.
+
+## Size and speed
+
+A queue is 680 bytes and a frame is 512. A call also uses up to about 16 KB of stack, by the compiler's estimate. These are the best times from bench/main.stet, on one x86-64 core.
+
+| Job | Time |
+|-|-|
+| Make a single write | 23 ns |
+| Write and send an ordinary frame | 2.2 µs |
+| Queue a group of 120 scattered cells | 4.2 µs |
+| Pick a frame from a full queue | 11 to 16 µs |
+| Ask to redraw the whole map | 0.4 µs |
+| Write a score and plan a frame while a level loads | 19 to 27 µs |
+| Raise the budget | A few ns |
+| Lower a full queue's budget | Up to twice as long as picking its frame |

@@ -1,5 +1,5 @@
-// Compares the queue with a plain list of groups, written from "How it decides" in README.md. The
-// games in rules.tests give each group its own values. These share two, so fills span groups.
+// Compares the queue with a plain list of groups, written from "The rules" in README.md. The games
+// in rules.tests give each group its own values. These share two, so fills span groups.
 
 import random
 import vblank { BudgetRefusal, Options, Picture, Queue, RedrawRefusal, Refusal, Write }
