@@ -19,23 +19,13 @@ None.
 13. No command for one cell costs more than the cheapest kind would, in any layout and with any table of costs.
 
 ## Other rules
-- The console has a map of 32 by 30 tiles and then 32 palette colors, at a byte each, and the pictures of the tiles are in ROM. Its budget and costs are those in README.md, unless a game gives its own.
-- A small group never jumps ahead of a large one that doesn't fit. So small writes can't starve a large group, at the price of some idle cycles.
-- A group that's partly superseded merges with the new one if that fits in a pause, and otherwise both are kept whole.
-- Once a merge would be too large, a superseded write further ahead is kept, and shown. Never starving a group (rule 5) matters more than dropping it.
-- The warning goes only by the queue's own backlog, refused writes, stalled frames and restarts, and doesn't guess at writes that the game holds back. So a large area that's fed in by hand and retried after each `:full` can warn, and refusals never warn if every frame empties the queue.
-- A patience of 1 is allowed. It warns as soon as a frame carries anything over, even from a single burst, is stalled, or is a restart that leaves cells of the redraw.
-- A group is "too large ever to fit" if it has more cells than the queue holds, or the commands chosen for it alone are over the budget.
-- If several kinds of command are the cheapest for one cell, it may get any of them.
-- An empty group is accepted, and does nothing.
-- A cell that a group writes twice counts once, with its last value.
+- The pictures of the tiles are in ROM, so the queue only writes the map and the palette.
+- An empty group is accepted, and does nothing. A cell that a group writes twice counts once, with its last value.
 - A group that's refused as `:full` keeps no place in line, so later writes can take the room that it's waiting for.
-- The queue doesn't know what video memory holds. So it sends a write that changes nothing, and never joins two runs over a gap.
-- A rectangle is empty if its width or height is 0. Its corner still has to be on the map, and its other side has to fit.
-- An empty redraw leaves a waiting one as it is, and is accepted with any budget.
-- Replacing a redraw doesn't clear the count of stalled frames, and a new queue's first frame is compared with a backlog of 0.
-- If my writes take the last cells out of a redraw, the next redraw replaces nothing. The restarts so far still count, until a frame leaves no cells of a redraw.
+- The queue doesn't know what video memory holds. So it sends a write that changes nothing.
+- If several kinds of command are the cheapest for one cell, it may get any of them.
+- A rectangle is empty if its width or height is 0. Its corner still has to be on the map, and its other side has to fit. An empty redraw is accepted with any budget.
 - A picture's tiles are read when they're sent, from whichever picture I lend. A picture that's lent when none is needed is ignored.
-- A budget that's too low for something that's waiting is refused, and isn't put off until later. The refusal changes nothing, and tells me the lowest budget that would be accepted.
-- A new budget is judged by what each waiting group costs alone, even if the groups would cost less together, since later writes can take that saving away.
-- A waiting redraw only stands in the way of a budget that's too low for any write at all.
+- The warning doesn't guess at writes that I hold back, so a large area that I feed in by hand, and retry after each `:full`, can warn.
+- A patience of 1 is allowed, and warns even of a single burst. A new queue's first frame is compared with a backlog of 0.
+- If my writes take the last cells out of a redraw, the next redraw replaces nothing, and so isn't a restart.
