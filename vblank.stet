@@ -395,6 +395,7 @@ pub fn Queue.next_frame(edit self, picture: read Picture? = none) -> Frame {
 
   proof line.final_value_of_both(earlier[..taken], earlier[taken..])
   prove earlier[..taken] + earlier[taken..] == earlier and @sent_from(earlier) == earlier[..taken]
+
   Frame {
     commands: plan.commands,
     cycles: plan.cycles,

@@ -15,7 +15,12 @@ pub type Warning {
 // The writes that a frame carried over, and the redraw's cells that were waiting before and after.
 pub data Outcome { backlog: Level, redraw_was_left: Size, redraw_left: Size }
 
-pub fn Warning.new() -> Warning { Warning {} }
+pub fn Warning.new() -> Warning {
+  claim result.growth == Trend.new() and result.stalled_frames == 0
+  claim result.restarts == 0 and not result.was_replaced
+
+  Warning {}
+}
 
 pub fn Warning.is_on(self, patience: Patience) -> Bool {
   claim result == (@growth.is_warning or @stalled_frames >= patience or @restarts >= patience)
